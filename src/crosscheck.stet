@@ -1,0 +1,100 @@
+// Checks the new unpacker against the old one, cell by cell.
+import glue
+import ./grid { Grid, Layout }
+import ./legacy { Header, Record, Unpacker }
+import ./packed { Damage, Reader }
+
+// Grids, rows and columns are counted from 1 here, as people count them.
+pub type Disagreement =
+  | only_new_refuses(Damage)
+  | only_old_refuses(message: Text)
+  | layout
+  | grid_count
+  | in_grid(number: Int, Difference)
+
+pub type Difference =
+  | time
+  | cell_count
+  | cell(row: Int, column: Int, new_energy: Int, old_energy: Int)
+
+Disagreement is Shown {
+  fn text(self) -> LogLine {
+    match self {
+      :only_new_refuses(damage) => "only the new one refuses it: {damage}"
+      :only_old_refuses(message) => "only the old one refuses it: {message}"
+      :layout => "the sectors or periods differ"
+      :grid_count => "the number of grids differs"
+      :in_grid(number, :time) => "the time of grid {number} differs"
+      :in_grid(number, :cell_count) => "the size of grid {number} differs"
+      :in_grid(number, :cell(row, column, new_energy, old_energy)) =>
+        "grid {number}, row {row}, column {column}: new {new_energy}, old {old_energy}"
+    }
+  }
+}
+
+// A file that both unpackers have read to its end, with the same results.
+pub type CheckedFile { pub readonly layout: Layout, pub readonly grid_count: Size, bytes: [u8] }
+
+// Fails with Damage if both unpackers refuse the file, and with a Disagreement if they differ.
+pub fn check(file: [u8]) -> CheckedFile {
+  read_side_by_side(file) catch e {
+    match e {
+      Damage(damage) if old_unpacker_accepts(file) => fail Disagreement.only_new_refuses(damage)
+      Damage(damage) => fail damage
+      glue.LibraryError(refusal) => fail Disagreement.only_old_refuses(refusal.message)
+      Disagreement(disagreement) => fail disagreement
+    }
+  }
+}
+
+pub fn CheckedFile.cell_count(self) -> Int { @grid_count * @layout.periods.size * @layout.sectors }
+
+// Unpacks the grids again, so that they never all have to be in memory.
+pub fn CheckedFile.each_grid<E>(self, visit: fn(Grid) fails E) {
+  var reader = Reader.open(@bytes) catch _ { panic("this header has been read before") }
+  loop {
+    next = reader.next_grid() catch _ { panic("this grid has been read before") }
+    visit(next else return)
+  }
+}
+
+// The new unpacker goes first at each step, so the old one can only fail on what the new accepted.
+fn read_side_by_side(file: [u8]) -> CheckedFile {
+  var reader = Reader.open(file), unpacker = Unpacker.open(file), grid_count = 0
+  if not is_same_layout(reader.layout, unpacker.header()) { fail Disagreement.layout }
+
+  while reader.next_grid() is some(unpacked) {
+    grid_count += 1
+    record = unpacker.next_record() else fail Disagreement.grid_count
+    if difference(unpacked, record) is some(found) { fail Disagreement.in_grid(grid_count, found) }
+  }
+
+  if unpacker.next_record() is not none { fail Disagreement.grid_count }
+  CheckedFile { layout: reader.layout, grid_count, bytes: file }
+}
+
+fn old_unpacker_accepts(file: [u8]) -> Bool {
+  var unpacker = Unpacker.open(file) catch _ { return false }
+  loop {
+    record = unpacker.next_record() catch _ { return false }
+    if record is none { return true }
+  }
+}
+
+fn is_same_layout(layout: Layout, header: Header) -> Bool {
+  layout.sectors == header.sectors and layout.periods == header.periods
+}
+
+fn difference(unpacked: Grid, record: Record) -> Difference? {
+  if unpacked.time != record.time { return :time }
+  if unpacked.cells.size != record.cells.size { return :cell_count }
+
+  sectors = unpacked.layout.sectors
+  for cell, energy in unpacked.cells {
+    if energy != record.cells[cell] {
+      return :cell(cell / sectors + 1, cell % sectors + 1, energy, record.cells[cell])
+    }
+  }
+
+  none
+}

@@ -1,0 +1,80 @@
+import ./legacy { Legacy }
+import ./samples { sample_body, sample_cells, sealed }
+
+type Packable = u32 where it <= 16_711_425
+
+test "the unpackers agree on whatever the old packer writes" (grids: List<(u32, [Packable?; 12])>) {
+  records =
+    grids.map(((time, cells)) => Record { time, cells: cells.map(cell => u32(cell else 0)) })
+  file = Legacy.pack(Header { sectors: 6, periods: [80, 120] }, records)
+  checked = check(file)
+  expect checked.cell_count() == 12 * grids.size
+
+  var times = List<u32>()
+  checked.each_grid(next => times.push(next.time))
+  expect times == records.map(record => record.time)
+}
+
+// They agree if both read the same cells, or if both refuse the file.
+fn both_agree(file: [u8]) -> Bool {
+  _ = check(file) catch e { return e is Damage(_) }
+  true
+}
+
+test "the unpackers agree whichever byte is changed, even under a right checksum" {
+  for at in 0..sample_body.size {
+    expect both_agree(sealed(sample_body[..at]))
+    for byte in 0..256 {
+      var body = copy sample_body
+      body[at] = u8(byte)
+      expect both_agree(sealed(body))
+    }
+  }
+}
+
+fn complaint(file: [u8]) -> Text? {
+  _ = check(file) catch e { return "{e}" }
+  none
+}
+
+test "a difference in any one cell is found" {
+  at = each(0..12)
+  var cells = copy sample_cells
+  cells[at] += 1
+  Legacy.next_record.answer_next(Record { time: 3600, cells })
+  place = "grid 1, row {at / 4 + 1}, column {at % 4 + 1}"
+  expect complaint(sealed(sample_body)) == "{place}: new {sample_cells[at]}, old {cells[at]}"
+}
+
+test "a different time or size is found" {
+  Legacy.next_record.answer_next(Record { time: 0, cells: sample_cells })
+  expect check(sealed(sample_body)) fails :in_grid(1, :time)
+  Legacy.next_record.answer_next(Record { time: 3600, cells: sample_cells + [0] })
+  expect check(sealed(sample_body)) fails :in_grid(1, :cell_count)
+}
+
+test "a different layout is found" {
+  Legacy.header.answer_next(
+    each(
+      Header { sectors: 4, periods: [50, 100, 301] },
+      Header { sectors: 6, periods: [50, 100, 300] },
+    )
+  )
+  expect check(sealed(sample_body)) fails :layout
+}
+
+test "a grid too few or too many is found" {
+  Legacy.next_record.answer_next(none)
+  expect check(sealed(sample_body)) fails :grid_count
+  Legacy.next_record.answer_next(Record { time: 3600, cells: sample_cells })
+  expect check(sealed(sample_body)) fails :grid_count
+}
+
+test "a file that only one unpacker refuses is a disagreement" {
+  cut_short = sealed(sample_body[..20])
+  expect check(cut_short) fails :truncated
+  Legacy.next_record.answer_next(none)
+  expect check(cut_short) fails :only_new_refuses(:truncated)
+  Legacy.next_record.answer_next(glue.LibraryError { message: "no" })
+  expect check(sealed(sample_body)) fails :only_old_refuses("no")
+}
