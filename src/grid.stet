@@ -4,6 +4,7 @@ pub const max_energy = 255 * 65_535
 const max_rows = 255
 
 pub type Energy = Int where 0 <= it <= max_energy
+pub type Seconds = Decimal(1)
 
 // How many equal parts the compass is cut into. Sector 0 is centred on north.
 pub type Sectors = Int where 1 <= it <= 360 and 360 % it == 0
@@ -17,3 +18,5 @@ pub data Layout { sectors: Sectors, periods: Periods }
 // The cells are stored one row after another, and the time is in seconds since 1970.
 pub data Grid { layout: Layout, time: u32, cells: List<Energy> }
   where cells.size == layout.periods.size * layout.sectors
+
+pub fn Grid.moment(self) -> Moment { Moment.from_seconds(@time) }
