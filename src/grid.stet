@@ -1,4 +1,5 @@
 // Wave energy by period and direction. The limits here are the packed format's (FORMAT.md).
+import time { Timestamp }
 
 pub const max_energy = 255 * 65_535
 const max_rows = 255
@@ -19,4 +20,4 @@ pub data Layout { sectors: Sectors, periods: Periods }
 pub data Grid { layout: Layout, time: u32, cells: List<Energy> }
   where cells.size == layout.periods.size * layout.sectors
 
-pub fn Grid.moment(self) -> Moment { Moment.from_seconds(@time) }
+pub fn Grid.timestamp(self) -> Timestamp { Timestamp.of(Moment.from_seconds(@time)) }

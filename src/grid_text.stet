@@ -87,7 +87,7 @@ pub fn format_layout(layout: Layout) -> Text {
 }
 
 pub fn format_grid(sea: Grid) -> Text {
-  var text = "\ngrid {sea.moment()}\n"
+  var text = "\ngrid {sea.timestamp()}\n"
   for row in sea.cells.chunks(sea.layout.sectors) {
     text.add("{row.map(energy => "{energy}").join(" ")}\n")
   }
