@@ -1,0 +1,51 @@
+import random
+import ./seas { drawn, sea_of }
+
+// Letters the mounds in the order that they're met, with a dot for each empty cell.
+fn lettered(rows: [Str]) -> Text {
+  sea = drawn(rows)
+  var letters = Map<Size, u8>(), picture = ""
+  for cell, peak in peak_of_each_cell(sea, 0) {
+    if cell > 0 and cell % sea.layout.sectors == 0 { picture.push('/') }
+    next = u8('a' + letters.size)
+    picture.push(if sea.cells[cell] == 0 { '.' } else { letters.get_or_insert(peak, next) })
+  }
+
+  picture
+}
+
+test "overlapping mounds are cut at the valley, which goes to the steeper side" {
+  expect lettered(["0 50 90 40 10 60 70 0"]) == ".aaabbb."
+  expect lettered(["0 90 5 5 70 0"]) == ".aabb."
+}
+
+test "a dip to three quarters of the lower peak is only a ripple" {
+  expect lettered(["0 200 75 100 0"]) == ".aaa."
+  expect lettered(["0 200 74 100 0"]) == ".aab."
+}
+
+test "a ripple in a valley doesn't bridge it" {
+  expect lettered(["0 90 19 20 18 80 0 0"]) == ".aaabb.."
+}
+
+test "a mound across north is one mound" {
+  expect lettered(["90 40 0 0 0 40"]) == "aa...a"
+  expect lettered(["90 40 0 0 40 90"]) == "aa..aa"
+  expect lettered(["80 90 0 0 0 90"]) == "aa...a"
+  expect lettered(["0 0 0 90", "90 0 0 0"]) == "...a/a..."
+}
+
+test "a real valley at north still divides" { expect lettered(["5 90 0 0 0 80"]) == "aa...b" }
+test "the shortest and longest periods don't touch" { expect lettered(["9", "0", "9"]) == "a/./b" }
+
+test "turning the sea turns its mounds, ties and all" {
+  var rng = random.new(1)
+  for _ in 0..2_000 {
+    cells = List.filled_by(36, _ => Int(rng.below(5)))
+    turn = 1 + rng.below(11)
+    moved = List.filled_by(36, cell => cell / 12 * 12 + (cell + turn) % 12)
+    peaks = peak_of_each_cell(sea_of(12, cells), 0)
+    turned_peaks = peak_of_each_cell(sea_of(12, moved.map(cell => cells[cell])), 0)
+    for cell, peak in turned_peaks { expect moved[peak] == peaks[moved[cell]] }
+  }
+}
