@@ -21,3 +21,8 @@ pub data Grid { layout: Layout, time: u32, cells: List<Energy> }
   where cells.size == layout.periods.size * layout.sectors
 
 pub fn Grid.timestamp(self) -> Timestamp { Timestamp.of(Moment.from_seconds(@time)) }
+
+// The middle of a sector, in degrees clockwise from north.
+pub fn Layout.bearing(self, sector: Size) -> Int { sector * (360 / @sectors) }
+
+pub fn Layout.period_of(self, cell: Size) -> Seconds { Seconds.units(@periods[cell / @sectors]) }

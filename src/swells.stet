@@ -1,0 +1,75 @@
+// Decides which of a grid's mounds are swells, and adds up their energy.
+import ./grid { Energy, Grid, Seconds }
+import ./mounds
+
+const shortest_swell_period: Seconds = 7.0
+const smallest_swell_percent = 2  // Of the grid's total energy.
+const background_percent = 1      // Of the grid's strongest cell.
+
+// A swell is named by its index in a Division's peaks.
+pub type Owner = calm | chop | swell(Size)
+
+// `owners` has an entry for each cell. `peaks` has each swell's strongest cell, with the swell that
+// has the most energy first.
+pub type Division { pub readonly owners: List<Owner>, pub readonly peaks: List<Size> }
+
+pub data Tally { swells: List<Int>, chop: Int }
+
+pub fn divide(sea: Grid) -> Division {
+  background = background_level(sea.cells)
+  peak_of = mounds.peak_of_each_cell(sea, background)
+  peaks = swell_peaks(sea, peak_of, background)
+
+  var owners = List<Owner>()
+  for cell, energy in sea.cells {
+    owners.push(
+      if energy == 0 {
+        :calm
+      } else if energy > background and peaks.find(peak_of[cell]) is some(swell) {
+        :swell(swell)
+      } else {
+        :chop
+      }
+    )
+  }
+
+  Division { owners, peaks }
+}
+
+// Adds up energy by its owner. `energies` is the divided grid's cells, or a beach's part of each.
+pub fn Division.tally(self, energies: [Energy]) -> Tally {
+  require energies.size == @owners.size
+
+  var swells = List.filled(@peaks.size, 0), chop = 0
+  for cell, energy in energies {
+    match @owners[cell] {
+      :swell(swell) => swells[swell] += energy
+      :chop => chop += energy
+      :calm => {}
+    }
+  }
+
+  Tally { swells, chop }
+}
+
+// Cells up to this level are chop. Otherwise a floor under the whole grid would all go to one
+// swell, which would then seem to come from every direction.
+fn background_level(cells: [Energy]) -> Energy {
+  (some(weakest), some(strongest)) = (cells.min(), cells.max()) else panic("a grid has cells")
+  max(weakest, strongest * background_percent / 100)
+}
+
+fn swell_peaks(sea: Grid, peak_of: [Size], background: Energy) -> List<Size> {
+  var mound_energies = Map<Size, Int>()
+  for cell, energy in sea.cells {
+    if energy > background { mound_energies.get_or_insert(peak_of[cell], 0) += energy }
+  }
+
+  total = sea.cells.sum()
+  mound_energies.retain((peak, energy) => is_swell(sea.layout.period_of(peak), energy, total))
+  mound_energies.entry_list().sorted_by(mound => -mound.value).map(mound => mound.key)
+}
+
+fn is_swell(peak_period: Seconds, energy: Int, total: Int) -> Bool {
+  peak_period >= shortest_swell_period and 100 * energy >= smallest_swell_percent * total
+}

@@ -1,0 +1,52 @@
+import ./seas { Low, drawn, sea_of }
+
+fn tally_of(rows: [Str]) -> Tally {
+  sea = drawn(rows)
+  divide(sea).tally(sea.cells)
+}
+
+test "overlapping swells are separated, with the largest first" {
+  expect tally_of(["0 0 0 0 0 0", "0 90 10 60 70 0"]) == Tally { swells: [130, 100], chop: 0 }
+}
+
+test "swells from one direction are separated by their periods" {
+  expect tally_of(["0 0", "0 50", "0 10", "0 80"]) == Tally { swells: [90, 50], chop: 0 }
+}
+
+test "a mound that peaks at a short period is chop, but a swell's short tail isn't" {
+  expect tally_of(["90 0 10 0", "20 0 50 0"]) == Tally { swells: [60], chop: 110 }
+  expect is_swell(7.0, 1, 1) and not is_swell(6.9, 1, 1)
+}
+
+test "a mound with under 2% of the energy is chop" {
+  expect tally_of(["0 0 0 0", "98 0 2 0"]) == Tally { swells: [98, 2], chop: 0 }
+  expect tally_of(["0 0 0 0", "99 0 2 0"]) == Tally { swells: [99], chop: 2 }
+}
+
+test "a faint fringe, and a floor under the whole grid, are chop" {
+  expect tally_of(["0 0 0 0", "2 200 3 0"]) == Tally { swells: [203], chop: 2 }
+  expect tally_of(["5 5 5 5", "5 50 6 5"]) == Tally { swells: [56], chop: 30 }
+}
+
+test "a calm or featureless sea has no swell" {
+  expect tally_of(["0 0", "0 0"]) == Tally { swells: [], chop: 0 }
+  expect tally_of(["3 3", "3 3"]) == Tally { swells: [], chop: 12 }
+}
+
+test "a swell is one swell from whichever direction it comes" {
+  shape = each([10, 50, 90, 50, 10], [10, 90, 90, 90, 10], [10, 90, 80, 85, 10])
+  first = each(0..36)
+  var cells = List.filled(72, 0)
+  for offset, energy in shape { cells[36 + (first + offset) % 36] = energy }
+  sea = sea_of(36, cells)
+  expect divide(sea).tally(sea.cells) == Tally { swells: [shape.sum()], chop: 0 }
+}
+
+test "every cell with energy has an owner, and the totals agree" (cells: [Low; 24]) {
+  sea = sea_of(8, cells.map(cell => Int(cell)))
+  division = divide(sea)
+  for cell, energy in cells { expect (division.owners[cell] is :calm) == (energy == 0) }
+  tally = division.tally(sea.cells)
+  expect tally.swells.sum() + tally.chop == cells.sum()
+  for swell, peak in division.peaks { expect division.owners[peak] == :swell(swell) }
+}
