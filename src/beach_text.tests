@@ -1,0 +1,33 @@
+test "a beach may have several arcs of each kind" {
+  expect parse("# North to south\nThe Pass : open 350-20, blocked 5, open 90-100\n") == [
+    Beach {
+      name: "The Pass",
+      open: [Arc { from: 350, to: 20 }, Arc { from: 90, to: 100 }],
+      blocked: [Arc { from: 5, to: 5 }],
+    },
+  ]
+}
+
+test "every blocked arc that's listed is kept" (blocked: List<Arc>) {
+  clauses = blocked.map(arc => ", blocked {arc.from}-{arc.to}").join("")
+  expect parse("Cove: open 0-360{clauses}")[0].blocked == blocked
+}
+
+test "a line that isn't understood is refused, and never skipped" {
+  line = each(
+    "Cove open 0-90",
+    ": open 0-90",
+    "Cove:",
+    "Cove: open 0-361",
+    "Cove: open -10-20",
+    "Cove: open 0-90, blokced 10-20",
+    "Cove: open 0-90 blocked 10-20",
+    "Cove: open 0-90, 10-20",
+    "Cove: open 0-90, blocked 10-",
+    "Cove: open 0-90, blocked 10.5",
+    "POINT: blocked 10",
+  )
+  expect parse("Point: open 0-90\n{line}") fails Mistake { line_number: 2, .. }
+}
+
+test "an empty list is refused" { expect parse("# None yet\n") fails Mistake { .. } }
