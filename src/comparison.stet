@@ -1,0 +1,45 @@
+// What each beach gets from one grid, and from all of a file's grids together.
+import ./beaches { Exposure }
+import ./grid { Grid }
+import ./swells { Division, Tally }
+
+// `beaches` has what reaches each beach, in the order that they were listed.
+pub data Conditions { division: Division, offshore: Tally, beaches: List<Arrival> }
+pub data Arrival { name: Text, energy: Tally }
+
+pub fn conditions(sea: Grid, coast: [Exposure]) -> Conditions {
+  division = swells.divide(sea)
+  var arrivals = List<Arrival>()
+  for exposure in coast {
+    energy = division.tally(exposure.arriving(sea))
+    arrivals.push(Arrival { name: exposure.beach.name, energy })
+  }
+
+  Conditions { offshore: division.tally(sea.cells), division, beaches: arrivals }
+}
+
+// Energy over many grids. A swell counts once for each grid in which any of it arrives.
+pub data Total { name: Text, swell: Int = 0, chop: Int = 0, swell_count: Int = 0 }
+
+fn Total.add(edit self, tally: Tally) {
+  @swell += tally.swells.sum()
+  @chop += tally.chop
+  @swell_count += tally.swells.count(energy => energy > 0)
+}
+
+pub type Standings { pub readonly offshore: Total, beaches: List<Total> }
+
+pub fn Standings.new(coast: [Exposure]) -> Standings {
+  totals = coast.map(exposure => Total { name: exposure.beach.name })
+  Standings { offshore: Total { name: "Offshore" }, beaches: totals }
+}
+
+pub fn Standings.add(edit self, latest: Conditions) {
+  require latest.beaches.size == @beaches.size
+
+  @offshore.add(latest.offshore)
+  for beach, arrival in latest.beaches { @beaches[beach].add(arrival.energy) }
+}
+
+// The beach with the most swell comes first. Those that tie stay in the order they were listed.
+pub fn Standings.ranked(self) -> List<Total> { @beaches.sorted_by(total => -total.swell) }
