@@ -1,17 +1,27 @@
 // The swell command. This is the only module that reads files or prints.
 import cli
 import io
+import ./beach_text
+import ./beaches { Exposure }
+import ./comparison { Standings }
 import ./crosscheck { CheckedFile, Disagreement }
 import ./grid_text
 import ./legacy { Header, Legacy, Record }
 import ./packed { Damage }
+import ./report
 
 // Reads a surf club's packed wave records.
 type Command =
-  | unpack(grids: cli.File)  // print a packed file's grids as text
-  | pack(text: cli.File)     // pack grids with the old C packer, to standard output
+  | report(grids: cli.File, beaches: cli.File, ReportOptions)  // compare the beaches
+  | unpack(grids: cli.File)                                    // print packed grids as text
+  | pack(text: cli.File)                                       // print text grids, packed
+
+data ReportOptions {
+  summary: Bool,  // leave out the table for each grid
+}
 
 Command is cli.Cli
+ReportOptions is cli.Cli
 
 table Problem        | exit_code: u8 {
   invalid_input      | 1
@@ -41,6 +51,26 @@ fn checked(file: cli.File, bytes: [u8]) -> CheckedFile {
   }
 }
 
+fn compare_beaches(grid_file: cli.File, beach_file: cli.File, options: ReportOptions) {
+  text = read_text(beach_file)
+  listed = beach_text.parse(text) catch e { fail failure(:invalid_input, "{beach_file}: {e}") }
+  bytes = read_bytes(grid_file)
+  grids = checked(grid_file, bytes)
+  coast = listed.map(beach => Exposure.new(beach, grids.layout))
+
+  io.with_stdout(print => {
+    var standings = Standings.new(coast)
+    grids.each_grid(sea => {
+      found = comparison.conditions(sea, coast)
+      standings.add(found)
+      if not options.summary { print(report.grid_table(sea, found)) }
+    })
+
+    print(report.standings_table(standings))
+    print(report.check_line(grids.grid_count, grids.cell_count()))
+  })
+}
+
 fn unpack(file: cli.File) {
   bytes = read_bytes(file)
   grids = checked(file, bytes)
@@ -62,6 +92,7 @@ fn pack(file: cli.File) {
 
 fn run(command: Command) {
   match command {
+    :report(grids, beach_file, options) => compare_beaches(grids, beach_file, options)
     :unpack(grids) => unpack(grids)
     :pack(text) => pack(text)
   }

@@ -5,6 +5,7 @@ import ./samples { sample_body, sample_cells, sealed }
 fn with_tool(scene: fn()) {
   scenarios.run(main, autostart: false, () => {
     write_file("sea", sealed(sample_body))
+    write_file("beaches", "West: open 180-360\nEast: open 0-180, blocked 200")
     scene()
   })
 }
@@ -25,17 +26,19 @@ test "unpack prints every cell" with scenarios {
 
 test "nothing is printed if the unpackers disagree" with scenarios {
   Legacy.next_record.answer_next(Record { time: 3600, cells: sample_cells[..11] + [5] })
+  command = each("unpack sea", "report sea beaches")
   stderr = "swell: sea: the unpackers disagree: grid 1, row 3, column 4: new 0, old 5\n"
   with_tool(() => {
-    expect run_command("unpack sea") == CommandResult { exit_code: 4, stderr }
+    expect run_command(command) == CommandResult { exit_code: 4, stderr }
   })
 }
 
 test "nothing is printed if a later grid is damaged" with scenarios {
+  command = each("unpack sea", "report sea beaches")
   stderr = "swell: sea: it ends partway through its header or a grid\n"
   with_tool(() => {
     write_file("sea", sealed(sample_body + [1]))
-    expect run_command("unpack sea") == CommandResult { exit_code: 1, stderr }
+    expect run_command(command) == CommandResult { exit_code: 1, stderr }
   })
 }
 
@@ -52,5 +55,50 @@ test "a file that's missing or of the wrong kind is reported" with scenarios {
       exit_code: 1,
       stderr: "swell: text: line 1: expected 'sectors' and a number that divides 360\n",
     }
+  })
+}
+
+const summary = """
+  All grids  Swell  Share  Swells arriving  Chop
+  Offshore   1,012   100%                1   262
+    East     1,000    98%                1     7
+    West        12     1%                1   262
+
+  The old unpacker agrees on every cell: 12 in 1 grid.
+
+  """
+
+test "report prints each grid, and then the beaches in order" with scenarios {
+  stdout = """
+    1970-01-01T01:00:00Z  Swell 1  Chop  Total
+    Peak direction          90° E
+    Peak period            30.0 s
+    Offshore                1,012   262  1,274
+      West                     12   262    274
+      East                  1,000     7  1,007
+
+    {summary}
+    """
+  with_tool(() => {
+    expect run_command("report sea beaches") == CommandResult { stdout }
+    expect run_command("report --summary sea beaches") == CommandResult { stdout: summary }
+  })
+}
+
+test "a calm sea, or a file with no grids, has no shares" with scenarios {
+  grids: List<u8> = each([], [0, 0, 0, 0, 0, 0])
+  with_tool(() => {
+    write_file("sea", sealed(concat([[4, 0, 1, 50, 0], grids])))
+    outcome = run_command("report sea beaches")
+    expect outcome.exit_code == 0
+    expect outcome.stdout.contains("  East         0      -                0     0\n")
+  })
+}
+
+test "a mistake in the beaches is reported with its line" with scenarios {
+  stderr = "swell: beaches: line 2: this beach is already listed\n"
+  with_tool(() => {
+    write_file("beaches", "Cove: open 0-90\nCove: blocked 10")
+    expect run_command("report sea beaches") == CommandResult { exit_code: 1, stderr }
   })
 }
