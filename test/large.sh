@@ -1,0 +1,49 @@
+#!/bin/sh
+# Runs a year of hourly grids, and the largest grids that the format holds, through each command.
+set -eu
+
+printf 'Open: open 0-360\nShut: open 0-360, blocked 0-360\n' > beaches
+
+# Writes sea.txt with $1 grids of $2 sectors by $3 rows. $4 is the energy in grid g, row r, sector s.
+make_sea() {
+  awk "BEGIN {
+    printf \"sectors $2\nperiods\"
+    for (r = 0; r < $3; r++) printf \" %d.0\", r + 7
+    print \"\"
+    for (g = 0; g < $1; g++) {
+      print \"\ngrid 2027-01-05T06:00:00Z\"
+      for (r = 0; r < $3; r++)
+        for (s = 0; s < $2; s++) printf \"%d%s\", ($4), (s < $2 - 1 ? \" \" : \"\n\")
+    }
+  }" > sea.txt
+}
+
+# The swell plus the chop on one line of the summary.
+reported() { tr -d , < report | awk -v name="$1" '$1 == name { printf "%.0f", $2 + $5 }'; }
+
+# Expects $1 swells in all. The energies have to be ones that pack without rounding.
+check_sea() {
+  "$PROGRAM" pack sea.txt > sea.swg
+  "$PROGRAM" unpack sea.swg > unpacked.txt
+  cmp sea.txt unpacked.txt
+
+  "$PROGRAM" report --summary sea.swg beaches > report
+  cat report
+  total=$(awk '/^[0-9]/ { for (i = 1; i <= NF; i++) sum += $i } END { printf "%.0f", sum }' sea.txt)
+  [ "$(reported Offshore)" = "$total" ]
+  [ "$(reported Open)" = "$total" ]
+  [ "$(reported Shut)" = 0 ]
+  [ "$(tr -d , < report | awk '$1 == "Offshore" { print $4 }')" = "$1" ]
+}
+
+# One swell that swings around the compass.
+make_sea 8760 36 30 '(s + g) % 36 < 12 ? 200 - r * 5 - (s + g) % 36 : 0'
+check_sea 8760
+
+# One flat ridge at the greatest energy, which winds through the whole grid.
+make_sea 3 360 255 's > 0 && (r % 2 == 0 || s == (r % 4 == 1 ? 1 : 359)) ? 16711425 : 0'
+check_sea 3
+
+# As many peaks as there's room for, each too small to be a swell.
+make_sea 3 360 255 'r % 2 == 0 && s % 2 == 0 ? 200 : 0'
+check_sea 0
