@@ -1,5 +1,5 @@
 // Which directions reach a beach.
-import ./grid { Energy, Grid, Layout }
+import ./grid { Energy, Grid, Layout, Sectors }
 
 // Degrees clockwise from north, which is both 0 and 360.
 pub type Bearing = Int where 0 <= it <= 360
@@ -9,31 +9,76 @@ pub data Arc { from: Bearing, to: Bearing }
 
 pub data Beach { name: Text, open: List<Arc>, blocked: List<Arc> }
 
+// The claims' own words for arcs and sectors, which share nothing with the code below.
+spec fn lists(arc: Arc, degree: Int) -> Bool {
+  if arc.from <= arc.to {
+    arc.from <= degree <= arc.to
+  } else {
+    degree >= arc.from or degree <= arc.to
+  }
+}
+
+spec fn covers(sectors: Sectors, sector: Int, degree: Int) -> Bool {
+  width = 360 / sectors
+  gap = (degree - sector * width).abs()
+  2 * min(gap, 360 - gap) <= width
+}
+
+pub spec fn is_blocked(beach: Beach, sectors: Sectors, sector: Int) -> Bool {
+  any arc in beach.blocked {
+    any degree in 0..361 { lists(arc, degree) and covers(sectors, sector, degree) }
+  }
+}
+
+pub spec fn reaches(beach: Beach, sectors: Sectors, sector: Int) -> Bool {
+  middle = sector * (360 / sectors)
+  is_open = any arc in beach.open { lists(arc, middle) or (middle == 0 and lists(arc, 360)) }
+  is_open and not is_blocked(beach, sectors, sector)
+}
+
 fn Arc.has(self, bearing: Int) -> Bool {
   length = if @from <= @to { @to - @from } else { @to + 360 - @from }
   (bearing - @from).floor_mod(360) <= length
 }
 
-// Whether any of the arc is within `reach` degrees of `bearing`.
-fn Arc.is_near(self, bearing: Int, reach: Int) -> Bool {
-  for offset in -reach..reach + 1 {
-    if @has(bearing + offset) { return true }
+// An arc overlaps a sector if it has the sector's first whole degree, or starts inside the sector.
+fn Arc.overlaps(self, layout: Layout, sector: Size) -> Bool {
+  require sector < layout.sectors
+  claim result == any degree in 0..361 {
+    lists(self, degree) and covers(layout.sectors, sector, degree)
   }
 
-  false
+  half_width = 360 / layout.sectors / 2
+  first = (layout.bearing(sector) - half_width).floor_mod(360)
+  starts_inside = (@from - first).floor_mod(360) <= 2 * half_width
+
+  // These name the degree that they share.
+  prove covers(layout.sectors, sector, first)
+  prove if first == 0 { covers(layout.sectors, sector, 360) }
+  prove if @has(first) { lists(self, first) or (first == 0 and lists(self, 360)) }
+  prove if starts_inside { lists(self, @from) and covers(layout.sectors, sector, @from) }
+  @has(first) or starts_inside
 }
 
 // A sector reaches the beach if its middle is open, and none of it is blocked.
 fn Beach.admits(self, layout: Layout, sector: Size) -> Bool {
+  require sector < layout.sectors
+  claim result == reaches(self, layout.sectors, sector)
+
   middle = layout.bearing(sector)
-  half_width = 360 / layout.sectors / 2
-  @open.any(arc => arc.has(middle)) and not @blocked.any(arc => arc.is_near(middle, half_width))
+  @open.any(arc => arc.has(middle)) and not @blocked.any(arc => arc.overlaps(layout, sector))
 }
 
 // Which of a layout's sectors reach a beach. It's worked out once for all of a file's grids.
 pub type Exposure { pub readonly beach: Beach, pub readonly layout: Layout, admitted: List<Bool> }
+  claim @admitted.size == @layout.sectors
+  claim every sector, is_admitted in @admitted {
+    is_admitted == reaches(@beach, @layout.sectors, sector)
+  }
 
 pub fn Exposure.new(beach: Beach, layout: Layout) -> Exposure {
+  claim result.beach == beach and result.layout == layout
+
   admitted = List.filled_by(layout.sectors, sector => beach.admits(layout, sector))
   Exposure { beach, layout, admitted }
 }
@@ -41,6 +86,16 @@ pub fn Exposure.new(beach: Beach, layout: Layout) -> Exposure {
 // Returns the energy that the beach gets from each cell.
 pub fn Exposure.arriving(self, sea: Grid) -> List<Energy> {
   require sea.layout.sectors == @layout.sectors
+  claim result.size == sea.cells.size
+  claim every cell, energy in result {
+    energy
+      == if reaches(@beach, @layout.sectors, cell % @layout.sectors) { sea.cells[cell] } else { 0 }
+  }
+
+  // A beach gets no energy from directions listed as blocked.
+  claim every cell, energy in result {
+    if is_blocked(@beach, @layout.sectors, cell % @layout.sectors) { energy == 0 }
+  }
 
   List.filled_by(sea.cells.size, cell => {
     if @admitted[cell % @layout.sectors] { sea.cells[cell] } else { 0 }

@@ -86,6 +86,12 @@ fn is_same_layout(layout: Layout, header: Header) -> Bool {
 }
 
 fn difference(unpacked: Grid, record: Record) -> Difference? {
+  // No difference in a cell is missed, and none is made up.
+  claim (result is none)
+    == (unpacked.time == record.time
+      and unpacked.cells.size == record.cells.size
+      and every cell, energy in unpacked.cells { energy == record.cells[cell] })
+
   if unpacked.time != record.time { return :time }
   if unpacked.cells.size != record.cells.size { return :cell_count }
 

@@ -52,6 +52,8 @@ fn checked(file: cli.File, bytes: [u8]) -> CheckedFile {
 }
 
 fn compare_beaches(grid_file: cli.File, beach_file: cli.File, options: ReportOptions) {
+  claim before io.with_stdout(_) { crosscheck.check returned _ }
+
   text = read_text(beach_file)
   listed = beach_text.parse(text) catch e { fail failure(:invalid_input, "{beach_file}: {e}") }
   bytes = read_bytes(grid_file)
@@ -72,6 +74,8 @@ fn compare_beaches(grid_file: cli.File, beach_file: cli.File, options: ReportOpt
 }
 
 fn unpack(file: cli.File) {
+  claim before io.with_stdout(_) { crosscheck.check returned _ }
+
   bytes = read_bytes(file)
   grids = checked(file, bytes)
   io.with_stdout(print => {
