@@ -1,5 +1,5 @@
 // What each beach gets from one grid, and from all of a file's grids together.
-import ./beaches { Exposure }
+import ./beaches { Beach, Exposure, reaches }
 import ./grid { Grid }
 import ./swells { Division, Tally }
 
@@ -7,7 +7,23 @@ import ./swells { Division, Tally }
 pub data Conditions { division: Division, offshore: Tally, beaches: List<Arrival> }
 pub data Arrival { name: Text, energy: Tally }
 
+// The energy in the cells whose sectors are open to the beach, and not blocked.
+spec fn energy_reaching(beach: Beach, sea: Grid) -> Int {
+  sectors = sea.layout.sectors
+  range_list(0, sea.cells.size).sum(cell => {
+    if reaches(beach, sectors, cell % sectors) { sea.cells.get(cell) else 0 } else { 0 }
+  })
+}
+
 pub fn conditions(sea: Grid, coast: [Exposure]) -> Conditions {
+  require every exposure in coast { exposure.layout.sectors == sea.layout.sectors }
+  claim result.offshore.total() == sea.cells.sum()
+  claim result.beaches.size == coast.size
+  claim every at, arrival in result.beaches {
+    arrival.name == coast[at].beach.name
+      and arrival.energy.total() == energy_reaching(coast[at].beach, sea)
+  }
+
   division = swells.divide(sea)
   var arrivals = List<Arrival>()
   for exposure in coast {

@@ -12,10 +12,25 @@ pub type Owner = calm | chop | swell(Size)
 // `owners` has an entry for each cell. `peaks` has each swell's strongest cell, with the swell that
 // has the most energy first.
 pub type Division { pub readonly owners: List<Owner>, pub readonly peaks: List<Size> }
+  claim every owner in @owners {
+    if owner is :swell(swell) { swell < @peaks.size }
+  }
 
 pub data Tally { swells: List<Int>, chop: Int }
 
+pub spec fn Tally.total(self) -> Int { @swells.sum() + @chop }
+
+// The energy in the first `count` cells that belongs to `owner`.
+spec fn owned_by(owner: Owner, owners: [Owner], energies: [Energy], count: Int) -> Int {
+  range_list(0, count)
+    .sum(cell => if owners.get(cell) == owner { energies.get(cell) else 0 } else { 0 })
+}
+
 pub fn divide(sea: Grid) -> Division {
+  // Each cell with energy belongs to exactly one swell or to chop.
+  claim result.owners.size == sea.cells.size
+  claim every cell, owner in result.owners { (owner is :calm) == (sea.cells[cell] == 0) }
+
   background = background_level(sea.cells)
   peak_of = mounds.peak_of_each_cell(sea, background)
   peaks = swell_peaks(sea, peak_of, background)
@@ -39,6 +54,17 @@ pub fn divide(sea: Grid) -> Division {
 // Adds up energy by its owner. `energies` is the divided grid's cells, or a beach's part of each.
 pub fn Division.tally(self, energies: [Energy]) -> Tally {
   require energies.size == @owners.size
+  proved require every cell, owner in @owners {
+    if owner is :calm { energies[cell] == 0 }
+  }
+
+  // No energy is lost or counted twice, and each total is that of its own cells.
+  claim result.total() == energies.sum()
+  claim result.chop == owned_by(:chop, @owners, energies, energies.size)
+  claim result.swells.size == @peaks.size
+  claim every swell, energy in result.swells {
+    energy == owned_by(:swell(swell), @owners, energies, energies.size)
+  }
 
   var swells = List.filled(@peaks.size, 0), chop = 0
   for cell, energy in energies {
