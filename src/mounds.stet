@@ -3,9 +3,31 @@
 import graph { UnionFind }
 import ./grid { Energy, Grid, Layout }
 
+// Cells touch at a side or a corner, and the last sector touches the first across north.
+pub spec fn touches(layout: Layout, a: Int, b: Int) -> Bool {
+  width = layout.sectors
+  sector_gap = (a % width - b % width).abs()
+  (a / width - b / width).abs() <= 1 and (sector_gap <= 1 or sector_gap == width - 1)
+}
+
 // Returns, for each cell, the strongest cell of its mound. A cell that's no stronger than
 // `background` is left by itself.
 pub fn peak_of_each_cell(sea: Grid, background: Energy) -> List<Size> {
+  claim result.size == sea.cells.size
+  claim every cell, peak in result {
+    peak < result.size and result[peak] == peak and sea.cells[peak] >= sea.cells[cell]
+  }
+
+  // Only a valley parts two cells that touch.
+  claim every low, energy in sea.cells {
+    every high in 0..sea.cells.size {
+      if touches(sea.layout, low, high) and background < energy <= sea.cells[high] {
+        result[low] == result[high]
+          or 4 * energy < 3 * min(sea.cells[result[low]], sea.cells[result[high]])
+      }
+    }
+  }
+
   order = strongest_first(sea, background)
   var mounds = Mounds.new(sea.cells)
 
@@ -16,34 +38,115 @@ pub fn peak_of_each_cell(sea: Grid, background: Energy) -> List<Size> {
   }
 
   // Then flat tops and ripples are joined, across the highest passes first.
-  for cell in order {
-    for other in neighbours(sea.layout, cell) {
-      if sea.cells[other] >= sea.cells[cell] { mounds.join_unless_valley(cell, other) }
+  for done, cell in order {
+    invariant every low in order[..done] {
+      every high in 0..sea.cells.size {
+        if touches(sea.layout, low, high) { mounds.is_settled(low, high) }
+      }
+    }
+
+    mounds.join_neighbours(sea.layout, cell)
+  }
+
+  prove every low, energy in sea.cells {
+    every high in 0..sea.cells.size {
+      if energy > background and touches(sea.layout, low, high) { mounds.is_settled(low, high) }
     }
   }
 
-  var peaks = List<Size>()
-  for cell in 0..sea.cells.size { peaks.push(mounds.find_peak(cell)) }
-  peaks
+  mounds.into_peaks()
 }
 
 // Each set of cells is a mound, and `peaks` has its strongest cell at the index of its root.
 type Mounds { energies: [Energy], sets: UnionFind, peaks: List<Size> }
+  claim @peaks.size == @energies.size
+  claim every cell, energy in @energies {
+    peak = @peak_of(cell)
+    0 <= peak < @energies.size
+      and @energies[peak] >= energy
+      and @sets.smallest_in_set(peak) == @sets.smallest_in_set(cell)
+  }
+
+spec fn Mounds.peak_of(self, cell: Int) -> Int { @peaks.get(@sets.smallest_in_set(cell)) else -1 }
+spec fn Mounds.height(self, cell: Int) -> Int { @energies.get(cell) else 0 }
+
+// There's nothing left to join from `low` up to `high`. Peaks only rise, so no join undoes this.
+spec fn Mounds.is_settled(self, low: Int, high: Int) -> Bool {
+  @height(low) > @height(high)
+    or @peak_of(low) == @peak_of(high)
+    or 4 * @height(low) < 3 * min(@height(@peak_of(low)), @height(@peak_of(high)))
+}
+
+spec fn Mounds.extends(self, earlier: Mounds) -> Bool {
+  @energies == earlier.energies and every low in 0..@energies.size {
+    every high in 0..@energies.size {
+      if earlier.is_settled(low, high) { @is_settled(low, high) }
+    }
+  }
+}
 
 fn Mounds.new(energies: [Energy]) -> Mounds {
   Mounds { energies, sets: UnionFind.new(), peaks: List.filled_by(energies.size, cell => cell) }
 }
 
-fn Mounds.find_peak(edit self, cell: Size) -> Size { @peaks[@sets.find(cell)] }
+fn Mounds.find_peak(edit self, cell: Size) -> Size {
+  claim result == @peak_of(cell)
+  claim @energies == old @energies and @peaks == old @peaks and @sets.has_same_roots(old @sets)
+
+  @peaks[@sets.find(cell)]
+}
+
+fn Mounds.into_peaks(take self) -> List<Size> {
+  claim result.size == old @energies.size
+  claim every cell, peak in result { peak == (old self).peak_of(cell) }
+
+  var found = List<Size>()
+  for cell in 0..@energies.size {
+    invariant @peaks == old @peaks and @sets.has_same_roots(old @sets)
+    invariant found.size == cell
+      and every earlier, peak in found { peak == (old self).peak_of(earlier) }
+
+    found.push(@find_peak(cell))
+  }
+
+  found
+}
+
+fn Mounds.join_neighbours(edit self, layout: Layout, cell: Size) {
+  require cell < @energies.size == layout.periods.size * layout.sectors
+  claim @extends(old self)
+  claim every other in 0..@energies.size {
+    if touches(layout, cell, other) { @is_settled(cell, other) }
+  }
+
+  around = neighbours(layout, cell)
+  for done, other in around {
+    invariant @extends(old self)
+    invariant every earlier in around[..done] { @is_settled(cell, earlier) }
+
+    if @energies[other] >= @energies[cell] { @join_unless_valley(cell, other) }
+  }
+}
 
 // `cell` is the pass between its own mound and that of `above`, which touches it and is no weaker.
 fn Mounds.join_unless_valley(edit self, cell: Size, above: Size) {
+  require cell < @energies.size and above < @energies.size
+  claim @extends(old self)
+  claim @is_settled(cell, above)
+
   own = @find_peak(cell)
   other = @find_peak(above)
   if own == other or is_valley(@energies[cell], @energies[own], @energies[other]) { return }
 
   _ = @sets.union(cell, above)
-  @peaks[@sets.find(cell)] = if @energies[own] > @energies[other] { own } else { other }
+  higher = if @energies[own] > @energies[other] { own } else { other }
+  @peaks[@sets.find(cell)] = higher
+
+  // The two mounds now share the higher peak, and the rest keep theirs.
+  prove every at in 0..@energies.size {
+    was = (old self).peak_of(at)
+    @peak_of(at) == if was == own or was == other { higher } else { was }
+  }
 }
 
 // Two peaks are separate if the pass between them is under three quarters of the lower one.
@@ -53,6 +156,11 @@ fn is_valley(pass: Energy, peak: Energy, other_peak: Energy) -> Bool {
 
 // Directions wrap around. Periods don't, so the first and last rows stand in for those beyond them.
 fn neighbours(layout: Layout, cell: Size) -> [Size; 8] {
+  require cell < layout.periods.size * layout.sectors
+  claim every other in 0..layout.periods.size * layout.sectors {
+    if touches(layout, cell, other) { other == cell or result.has(other) }
+  }
+
   width = layout.sectors
   (row, sector) = (cell / width, cell % width)
   left = if sector == 0 { width - 1 } else { sector - 1 }
@@ -79,6 +187,10 @@ fn strongest_neighbour(sea: Grid, cell: Size) -> Size {
 // Scaled rows have many equal cells. Taking those clockwise from north would let north decide how
 // the sea is divided, so they're taken from a sector that the sea itself picks.
 fn strongest_first(sea: Grid, background: Energy) -> List<Size> {
+  claim every cell, energy in sea.cells {
+    if energy > background { result.has(cell) }
+  }
+
   width = sea.layout.sectors
   start = starting_sector(sea)
   var order = List<Size>()

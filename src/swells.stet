@@ -1,6 +1,6 @@
 // Decides which of a grid's mounds are swells, and adds up their energy.
 import ./grid { Energy, Grid, Seconds }
-import ./mounds
+import ./mounds { touches }
 
 const shortest_swell_period: Seconds = 7.0
 const smallest_swell_percent = 2  // Of the grid's total energy.
@@ -31,24 +31,38 @@ pub fn divide(sea: Grid) -> Division {
   claim result.owners.size == sea.cells.size
   claim every cell, owner in result.owners { (owner is :calm) == (sea.cells[cell] == 0) }
 
+  // A swell only ends in a valley or at the background, and so never because it has reached north.
+  claim every inside, owner in result.owners {
+    every outside, other in result.owners {
+      if owner is :swell(swell) and other != owner and touches(sea.layout, inside, outside) {
+        sea.cells[outside] <= background_level(sea.cells)
+          or 4 * min(sea.cells[inside], sea.cells[outside]) < 3 * sea.cells[result.peaks[swell]]
+      }
+    }
+  }
+
+  // No swell is just the cut-off side of another: its peak is its own, and no neighbour beats it.
+  claim every swell, peak in result.peaks {
+    result.owners[peak] == :swell(swell) and every other, energy in sea.cells {
+      if touches(sea.layout, peak, other) { energy <= sea.cells[peak] }
+    }
+  }
+
   background = background_level(sea.cells)
   peak_of = mounds.peak_of_each_cell(sea, background)
   peaks = swell_peaks(sea, peak_of, background)
 
-  var owners = List<Owner>()
-  for cell, energy in sea.cells {
-    owners.push(
-      if energy == 0 {
-        :calm
-      } else if energy > background and peaks.find(peak_of[cell]) is some(swell) {
-        :swell(swell)
-      } else {
-        :chop
-      }
-    )
-  }
+  owners = List.filled_by(sea.cells.size, cell => {
+    owner_of(sea.cells[cell], background, peaks.find(peak_of[cell]))
+  })
 
   Division { owners, peaks }
+}
+
+// `swell` is the swell that the cell's mound is, if it is one.
+fn owner_of(energy: Energy, background: Energy, swell: Size?) -> Owner {
+  if energy == 0 { return :calm }
+  if energy > background and swell is some(index) { :swell(index) } else { :chop }
 }
 
 // Adds up energy by its owner. `energies` is the divided grid's cells, or a beach's part of each.
@@ -86,6 +100,11 @@ fn background_level(cells: [Energy]) -> Energy {
 }
 
 fn swell_peaks(sea: Grid, peak_of: [Size], background: Energy) -> List<Size> {
+  claim every swell, peak in result { result.find(peak) == swell }
+  claim every peak in result {
+    any cell, energy in sea.cells { energy > background and peak_of.get(cell) == peak }
+  }
+
   var mound_energies = Map<Size, Int>()
   for cell, energy in sea.cells {
     if energy > background { mound_energies.get_or_insert(peak_of[cell], 0) += energy }
