@@ -54,8 +54,6 @@ fn Arc.overlaps(self, layout: Layout, sector: Size) -> Bool {
 
   // These name the degree that they share.
   prove covers(layout.sectors, sector, first)
-  prove if first == 0 { covers(layout.sectors, sector, 360) }
-  prove if @has(first) { lists(self, first) or (first == 0 and lists(self, 360)) }
   prove if starts_inside { lists(self, @from) and covers(layout.sectors, sector, @from) }
   @has(first) or starts_inside
 }

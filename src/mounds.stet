@@ -103,8 +103,6 @@ fn Mounds.into_peaks(take self) -> List<Size> {
   var found = List<Size>()
   for cell in 0..@energies.size {
     invariant @peaks == old @peaks and @sets.has_same_roots(old @sets)
-    invariant found.size == cell
-      and every earlier, peak in found { peak == (old self).peak_of(earlier) }
 
     found.push(@find_peak(cell))
   }
@@ -121,7 +119,6 @@ fn Mounds.join_neighbours(edit self, layout: Layout, cell: Size) {
 
   around = neighbours(layout, cell)
   for done, other in around {
-    invariant @extends(old self)
     invariant every earlier in around[..done] { @is_settled(cell, earlier) }
 
     if @energies[other] >= @energies[cell] { @join_unless_valley(cell, other) }

@@ -20,9 +20,9 @@ pub data Tally { swells: List<Int>, chop: Int }
 
 pub spec fn Tally.total(self) -> Int { @swells.sum() + @chop }
 
-// The energy in the first `count` cells that belongs to `owner`.
-spec fn owned_by(owner: Owner, owners: [Owner], energies: [Energy], count: Int) -> Int {
-  range_list(0, count)
+// The energy in the cells that belong to `owner`.
+spec fn owned_by(owner: Owner, owners: [Owner], energies: [Energy]) -> Int {
+  range_list(0, energies.size)
     .sum(cell => if owners.get(cell) == owner { energies.get(cell) else 0 } else { 0 })
 }
 
@@ -74,10 +74,10 @@ pub fn Division.tally(self, energies: [Energy]) -> Tally {
 
   // No energy is lost or counted twice, and each total is that of its own cells.
   claim result.total() == energies.sum()
-  claim result.chop == owned_by(:chop, @owners, energies, energies.size)
+  claim result.chop == owned_by(:chop, @owners, energies)
   claim result.swells.size == @peaks.size
   claim every swell, energy in result.swells {
-    energy == owned_by(:swell(swell), @owners, energies, energies.size)
+    energy == owned_by(:swell(swell), @owners, energies)
   }
 
   var swells = List.filled(@peaks.size, 0), chop = 0
