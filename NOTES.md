@@ -15,3 +15,16 @@
 4. A swell straddling north stays one swell.
 5. A beach gets no energy from directions listed as blocked.
 6. A damaged file is refused, and never read as a different sea.
+
+## Other rules
+- Grids are reported in the file's order, in UTC. Their times may repeat or be out of order, and each
+  grid counts equally in the totals.
+- Swells are numbered by energy within each grid, and aren't followed from one grid to the next. So
+  "Swells arriving" counts a swell once for each grid in which any of it arrives.
+- A beach's share is of the offshore swell energy, rounded down. It's `<1%` for a trace, and `-` if
+  there's no swell. Beaches don't compete for energy, so their shares can add up to more than 100%.
+- Beaches that tie stay in the order that they were listed.
+- North is both 0 and 360, so `0-360` is the whole compass. One number is an arc of just that degree.
+- An open arc that's too narrow to include any sector's middle lets nothing in.
+- A list with no beaches, or with the same name twice in any case, is refused.
+- In both kinds of text file, blank lines and lines that begin with # are skipped.

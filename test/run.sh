@@ -32,3 +32,15 @@ expect_text err 'no such file or folder'
 
 expect_exit 0 "$PROGRAM" --help
 expect_text out usage
+
+# The example in README.md.
+project=$(dirname "$0")/..
+"$PROGRAM" pack "$project/examples/buoy.txt" > buoy.swg
+expect_exit 0 "$PROGRAM" report buoy.swg "$project/examples/beaches.txt"
+expect_text out '  Back Beach         5,777    48%                3    99'
+expect_text out 'agrees on every cell: 384 in 2 grids'
+
+if [ -w /dev/full ]; then
+  expect_exit 3 sh -c '"$PROGRAM" pack sea.txt > /dev/full'
+  expect_text err 'output was lost'
+fi
