@@ -1,5 +1,5 @@
 import ./legacy { Legacy }
-import ./samples { sample_body, sample_cells, sealed }
+import ./samples { sample_body, sample_cells, sample_grid, sealed }
 
 type Packable = u32 where it <= 16_711_425
 
@@ -13,6 +13,13 @@ test "the unpackers agree on whatever the old packer writes" (grids: List<(u32, 
   var times = List<u32>()
   checked.each_grid(next => times.push(next.time))
   expect times == records.map(record => record.time)
+
+  // The second reading hands out the old unpacker's cells too.
+  var unpacker = Unpacker.open(file)
+  checked.each_grid(next => {
+    shown = Record { time: next.time, cells: next.cells.map(cell => u32(cell)) }
+    expect unpacker.next_record() == shown
+  })
 }
 
 // They agree if both read the same cells, or if both refuse the file.
@@ -46,6 +53,20 @@ test "a difference in any one cell is found" {
   expect complaint(sealed(sample_body)) == "{place}: new {sample_cells[at]}, old {cells[at]}"
 }
 
+test "a difference is found in whichever grid it is, even if the grids repeat" {
+  (number, at) = (each(1, 2, 3, 300), each(0, 11))
+  file = sealed(sample_body + List.filled(299, sample_grid).flat_map(bytes => bytes))
+  for _ in 1..number {
+    Legacy.next_record.answer_next(Record { time: 3600, cells: sample_cells })
+  }
+
+  var cells = copy sample_cells
+  cells[at] += 1
+  Legacy.next_record.answer_next(Record { time: 3600, cells })
+  place = "grid {number}, row {at / 4 + 1}, column {at % 4 + 1}"
+  expect complaint(file) == "{place}: new {sample_cells[at]}, old {cells[at]}"
+}
+
 test "a different time or size is found" {
   Legacy.next_record.answer_next(Record { time: 0, cells: sample_cells })
   expect check(sealed(sample_body)) fails :in_grid(1, :time)
@@ -77,4 +98,14 @@ test "a file that only one unpacker refuses is a disagreement" {
   expect check(cut_short) fails :only_new_refuses(:truncated)
   Legacy.next_record.answer_next(glue.LibraryError { message: "no" })
   expect check(sealed(sample_body)) fails :only_old_refuses("no")
+}
+
+test "each disagreement says what differs" {
+  expect "{Disagreement.only_new_refuses(:not_packed)}"
+    == "only the new one refuses it: it isn't a packed grid file"
+  expect "{Disagreement.only_old_refuses("no")}" == "only the old one refuses it: no"
+  expect "{Disagreement.layout}" == "the sectors or periods differ"
+  expect "{Disagreement.grid_count}" == "the number of grids differs"
+  expect "{Disagreement.in_grid(2, :time)}" == "the time of grid 2 differs"
+  expect "{Disagreement.in_grid(2, :cell_count)}" == "the size of grid 2 differs"
 }

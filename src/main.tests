@@ -1,6 +1,6 @@
 // These tests run the real main on a simulated machine, with the real C code.
 import server/scenarios { CommandResult, run_command, write_file }
-import ./samples { sample_body, sample_cells, sealed }
+import ./samples { sample_body, sample_cells, sample_grid, sealed }
 
 fn with_tool(scene: fn()) {
   scenarios.run(main, autostart: false, () => {
@@ -29,6 +29,17 @@ test "nothing is printed if the unpackers disagree" with scenarios {
   command = each("unpack sea", "report sea beaches")
   stderr = "swell: sea: the unpackers disagree: grid 1, row 3, column 4: new 0, old 5\n"
   with_tool(() => {
+    expect run_command(command) == CommandResult { exit_code: 4, stderr }
+  })
+}
+
+test "nothing is printed if the unpackers only disagree about a later grid" with scenarios {
+  Legacy.next_record.answer_next(Record { time: 3600, cells: sample_cells })
+  Legacy.next_record.answer_next(Record { time: 3600, cells: sample_cells[..11] + [5] })
+  command = each("unpack sea", "report sea beaches", "report --summary sea beaches")
+  stderr = "swell: sea: the unpackers disagree: grid 2, row 3, column 4: new 0, old 5\n"
+  with_tool(() => {
+    write_file("sea", sealed(sample_body + sample_grid))
     expect run_command(command) == CommandResult { exit_code: 4, stderr }
   })
 }

@@ -16,4 +16,7 @@ pub const sample_body: List<u8> = [
   4, 0, 0, 1, 250, 3, 0, 1,       // A scale of 4, with a zero at each end.
 ]
 
+// The sample's one grid, without the layout before it.
+pub const sample_grid: List<u8> = sample_body[9..]
+
 pub const sample_cells: List<u32> = [7, 0, 0, 255, 0, 0, 0, 0, 0, 1000, 12, 0]
