@@ -25,6 +25,22 @@ pub spec fn contents(file: [u8]) -> StoredFile fails Damage {
   StoredFile { layout, grids: grids_in(body[3 + 2 * layout.periods.size..], layout) }
 }
 
+// A good file with any one byte changed is never read as a different sea.
+pub proof fn changed_byte_is_refused(file: [u8], at: Int, byte: u8) {
+  require contents(file) succeeds
+  require 0 <= at < file.size and byte != file[at]
+  claim contents(file.with_item_at(at, byte)) fails :not_packed | :bad_checksum
+
+  end = file.size - 4
+  changed = file.with_item_at(at, byte)
+  if at < end {
+    crc.crc32_shows_change(0, file[..end], at, byte)
+    prove changed[..end] == file[..end].with_item_at(at, byte)
+  } else {
+    prove changed[..end] == file[..end]
+  }
+}
+
 // What's between the magic number and the checksum.
 pub spec fn body_of(file: [u8]) -> [u8] fails Damage {
   if not file.starts_with("SWG1") { fail :not_packed }
