@@ -1,7 +1,8 @@
 // Checks the new unpacker against the old one, cell by cell.
 import glue
+import ./format { StoredGrid, as_stored, contents }
 import ./grid { Grid, Layout }
-import ./legacy { Header, Record, Unpacker }
+import ./legacy { Header, Legacy, Record, Unpacker }
 import ./packed { Damage, Reader }
 
 // Grids, rows and columns are counted from 1 here, as people count them.
@@ -34,9 +35,44 @@ Disagreement is Shown {
 
 // A file that both unpackers have read to its end, with the same results.
 pub type CheckedFile { pub readonly layout: Layout, pub readonly grid_count: Size, bytes: [u8] }
+  claim contents(@bytes) returns stored
+    and stored.layout == as_stored(@layout)
+    and stored.grids.size == @grid_count
+
+pub spec fn CheckedFile.grids(self) -> List<StoredGrid> {
+  if contents(@bytes) returns stored { stored.grids } else { [] }
+}
+
+// The old unpacker's answer for this grid, counting from 0, had this time and exactly these cells.
+pub spec fn old_unpacker_gave(index: Int, stored: StoredGrid) -> Bool {
+  calls = Legacy.next_record.calls
+  0 <= index < calls.size
+    and calls[index].result is some(some(record))
+    and record.time == stored.time
+    and record.cells.size == stored.cells.size
+    and every cell, energy in stored.cells { record.cells[cell] == energy }
+}
+
+// The old unpacker was given this file, and read the same layout, the same grids and no more.
+spec fn old_unpacker_agreed(file: [u8], checked: CheckedFile) -> Bool {
+  checked.bytes == file
+    and Legacy.open.calls.size == 1
+    and Legacy.open(file) returned _
+    and (any Legacy.header(_) returned header {
+      header.sectors == checked.layout.sectors and header.periods == checked.layout.periods
+    })
+    and (every index, stored in checked.grids() { old_unpacker_gave(index, stored) })
+    and Legacy.next_record.calls.size == checked.grid_count + 1
+    and last Legacy.next_record returned none
+}
 
 // Fails with Damage if both unpackers refuse the file, and with a Disagreement if they differ.
 pub fn check(file: [u8]) -> CheckedFile {
+  claim if succeeds { old_unpacker_agreed(file, result) }
+
+  // A good file is never called damaged.
+  claim if fails Damage(_) { contents(file) fails _ }
+
   read_side_by_side(file) catch e {
     match e {
       Damage(damage) if old_unpacker_accepts(file) => fail Disagreement.only_new_refuses(damage)
@@ -60,10 +96,20 @@ pub fn CheckedFile.each_grid<E>(self, visit: fn(Grid) fails E) {
 
 // The new unpacker goes first at each step, so the old one can only fail on what the new accepted.
 fn read_side_by_side(file: [u8]) -> CheckedFile {
+  claim if succeeds { old_unpacker_agreed(file, result) }
+  claim if fails Damage(_) { contents(file) fails _ }
+
   var reader = Reader.open(file), unpacker = Unpacker.open(file), grid_count = 0
   if not is_same_layout(reader.layout, unpacker.header()) { fail Disagreement.layout }
 
+  spec var done = List<StoredGrid>()
   while reader.next_grid() is some(unpacked) {
+    invariant done.size == grid_count and Legacy.next_record.calls.size == grid_count
+    invariant every index, stored in done { old_unpacker_gave(index, stored) }
+    invariant (contents(file) succeeds) == (reader.remaining() succeeds)
+    invariant if contents(file) returns stored { stored.grids == done + reader.remaining() }
+
+    spec done += [StoredGrid { time: unpacked.time, cells: unpacked.cells }]
     grid_count += 1
     record = unpacker.next_record() else fail Disagreement.grid_count
     if difference(unpacked, record) is some(found) { fail Disagreement.in_grid(grid_count, found) }
