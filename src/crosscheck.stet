@@ -43,6 +43,10 @@ pub spec fn CheckedFile.grids(self) -> List<StoredGrid> {
   if contents(@bytes) returns stored { stored.grids } else { [] }
 }
 
+pub spec fn CheckedFile.has_grid_at(self, index: Int, sea: Grid) -> Bool {
+  sea.layout == @layout and @grids().get(index) is some(stored) and stored.is_read_as(sea)
+}
+
 // The old unpacker's answer for this grid, counting from 0, had this time and exactly these cells.
 pub spec fn old_unpacker_gave(index: Int, stored: StoredGrid) -> Bool {
   calls = Legacy.next_record.calls
@@ -86,11 +90,38 @@ pub fn check(file: [u8]) -> CheckedFile {
 pub fn CheckedFile.cell_count(self) -> Int { @grid_count * @layout.periods.size * @layout.sectors }
 
 // Unpacks the grids again, so that they never all have to be in memory.
-pub fn CheckedFile.each_grid<E>(self, visit: fn(Grid) fails E) {
-  var reader = Reader.open(@bytes) catch _ { panic("this header has been read before") }
-  loop {
-    next = reader.next_grid() catch _ { panic("this grid has been read before") }
-    visit(next else return)
+pub fn CheckedFile.each_grid(self) -> Rereading {
+  claim result.is_at(self, 0)
+
+  Rereading { reader: Reader.open(@bytes) catch _ { panic("this header has been read before") } }
+}
+
+// The second reading of a checked file.
+pub type Rereading { reader: Reader }
+  claim @reader.remaining() succeeds
+
+// What's still to come is the file's grids from this one on, counting from 0.
+pub spec fn Rereading.is_at(self, file: CheckedFile, index: Int) -> Bool {
+  @reader.layout == file.layout
+    and 0 <= index <= file.grid_count
+    and @reader.remaining() returns grids
+    and grids == file.grids()[index..]
+}
+
+pub Rereading is Iterator {
+  fn next(edit self) -> Grid? {
+    // It gives the grids that were compared: all of them, once each and in order.
+    claim every file: CheckedFile, index: Int {
+      if (old self).is_at(file, index) {
+        if result is some(sea) {
+          file.has_grid_at(index, sea) and @is_at(file, index + 1)
+        } else {
+          index == file.grid_count
+        }
+      }
+    }
+
+    @reader.next_grid() catch _ { panic("this grid has been read before") }
   }
 }
 

@@ -10,16 +10,15 @@ test "the unpackers agree on whatever the old packer writes" (grids: List<(u32, 
   checked = check(file)
   expect checked.cell_count() == 12 * grids.size
 
-  var times = List<u32>()
-  checked.each_grid(next => times.push(next.time))
+  times = checked.each_grid().map(next => next.time)
   expect times == records.map(record => record.time)
 
   // The second reading hands out the old unpacker's cells too.
   var unpacker = Unpacker.open(file)
-  checked.each_grid(next => {
+  for next in checked.each_grid() {
     shown = Record { time: next.time, cells: next.cells.map(cell => u32(cell)) }
     expect unpacker.next_record() == shown
-  })
+  }
 }
 
 // They agree if both read the same cells, or if both refuse the file.

@@ -5,6 +5,8 @@ import ./beach_text
 import ./beaches { Exposure }
 import ./comparison { Standings }
 import ./crosscheck { CheckedFile, Disagreement }
+import ./format { StoredGrid }
+import ./grid { Grid }
 import ./grid_text
 import ./legacy { Header, Legacy, Record }
 import ./packed { Damage }
@@ -51,8 +53,19 @@ fn checked(file: cli.File, bytes: [u8]) -> CheckedFile {
   }
 }
 
+// This is the grid that the old unpacker read at this place in the file, cell for cell.
+spec fn was_compared(index: Int, sea: Grid) -> Bool {
+  crosscheck.old_unpacker_gave(index, StoredGrid { time: sea.time, cells: sea.cells })
+}
+
 fn compare_beaches(grid_file: cli.File, beach_file: cli.File, options: ReportOptions) {
   claim before io.with_stdout(_) { crosscheck.check returned _ }
+
+  // The report is worked out from every grid that the old unpacker read, once each and in order.
+  claim before comparison.conditions(sea, _) { was_compared(comparison.conditions.calls.size, sea) }
+  claim if succeeds {
+    comparison.conditions.calls.size == Legacy.next_record.calls.size - 1
+  }
 
   text = read_text(beach_file)
   listed = beach_text.parse(text) catch e { fail failure(:invalid_input, "{beach_file}: {e}") }
@@ -60,28 +73,61 @@ fn compare_beaches(grid_file: cli.File, beach_file: cli.File, options: ReportOpt
   grids = checked(grid_file, bytes)
   coast = listed.map(beach => Exposure.new(beach, grids.layout))
 
-  io.with_stdout(print => {
-    var standings = Standings.new(coast)
-    grids.each_grid(sea => {
-      found = comparison.conditions(sea, coast)
-      standings.add(found)
-      if not options.summary { print(report.grid_table(sea, found)) }
-    })
+  io.with_stdout(print => print_report(grids, coast, options, print))
+}
 
-    print(report.standings_table(standings))
-    print(report.check_line(grids.grid_count, grids.cell_count()))
-  })
+fn print_report(
+  grids: CheckedFile,
+  coast: [Exposure],
+  options: ReportOptions,
+  print: fn([u8]) fails io.Error,
+) {
+  claim before comparison.conditions(sea, _) {
+    grids.has_grid_at(comparison.conditions.calls.size, sea)
+  }
+
+  claim if succeeds { comparison.conditions.calls.size == grids.grid_count }
+
+  var standings = Standings.new(coast)
+  for sea in grids.each_grid() {
+    invariant _rest.is_at(grids, comparison.conditions.calls.size)
+
+    found = comparison.conditions(sea, coast)
+    standings.add(found)
+    if not options.summary { print(report.grid_table(sea, found)) }
+  }
+
+  print(report.standings_table(standings))
+  print(report.check_line(grids.grid_count, grids.cell_count()))
 }
 
 fn unpack(file: cli.File) {
   claim before io.with_stdout(_) { crosscheck.check returned _ }
 
+  // It shows every grid that the old unpacker read, once each and in order.
+  claim before grid_text.format_grid(sea) { was_compared(grid_text.format_grid.calls.size, sea) }
+  claim if succeeds {
+    grid_text.format_grid.calls.size == Legacy.next_record.calls.size - 1
+  }
+
   bytes = read_bytes(file)
   grids = checked(file, bytes)
-  io.with_stdout(print => {
-    print(grid_text.format_layout(grids.layout))
-    grids.each_grid(sea => print(grid_text.format_grid(sea)))
-  })
+  io.with_stdout(print => print_as_text(grids, print))
+}
+
+fn print_as_text(grids: CheckedFile, print: fn([u8]) fails io.Error) {
+  claim before grid_text.format_grid(sea) {
+    grids.has_grid_at(grid_text.format_grid.calls.size, sea)
+  }
+
+  claim if succeeds { grid_text.format_grid.calls.size == grids.grid_count }
+
+  print(grid_text.format_layout(grids.layout))
+  for sea in grids.each_grid() {
+    invariant _rest.is_at(grids, grid_text.format_grid.calls.size)
+
+    print(grid_text.format_grid(sea))
+  }
 }
 
 fn pack(file: cli.File) {
@@ -95,6 +141,9 @@ fn pack(file: cli.File) {
 }
 
 fn run(command: Command) {
+  // Otherwise a command could print before its check, and still keep its claim on `with_stdout`.
+  claim never uses Console except [io.with_stdout]
+
   match command {
     :report(grids, beach_file, options) => compare_beaches(grids, beach_file, options)
     :unpack(grids) => unpack(grids)
