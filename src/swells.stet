@@ -26,6 +26,25 @@ spec fn owned_by(owner: Owner, owners: [Owner], energies: [Energy]) -> Int {
     .sum(cell => if owners.get(cell) == owner { energies.get(cell) else 0 } else { 0 })
 }
 
+// README.md's limits, written out again so that a slip in the code's can't move the claims' too.
+spec fn is_background(cells: [Energy], energy: Int) -> Bool {
+  (every other in cells { energy <= other }) or any other in cells { 100 * energy <= other }
+}
+
+// The energy above the background in the mound that has this peak.
+spec fn mound_energy(sea: Grid, peak_of: [Size], background: Int, peak: Int) -> Int {
+  range_list(0, sea.cells.size).sum(cell => {
+    energy = sea.cells.get(cell) else 0
+    if energy > background and peak_of.get(cell) == peak { energy } else { 0 }
+  })
+}
+
+spec fn is_swell_mound(sea: Grid, peak_of: [Size], background: Int, peak: Int) -> Bool {
+  energy = mound_energy(sea, peak_of, background, peak)
+  (sea.layout.periods.get(peak / sea.layout.sectors) else 0) >= 70
+    and 50 * energy >= sea.cells.sum()
+}
+
 pub fn divide(sea: Grid) -> Division {
   // Each cell with energy belongs to exactly one swell or to chop.
   claim result.owners.size == sea.cells.size
@@ -35,7 +54,7 @@ pub fn divide(sea: Grid) -> Division {
   claim every inside, owner in result.owners {
     every outside, other in result.owners {
       if owner is :swell(swell) and other != owner and touches(sea.layout, inside, outside) {
-        sea.cells[outside] <= background_level(sea.cells)
+        is_background(sea.cells, sea.cells[outside])
           or 4 * min(sea.cells[inside], sea.cells[outside]) < 3 * sea.cells[result.peaks[swell]]
       }
     }
@@ -48,6 +67,24 @@ pub fn divide(sea: Grid) -> Division {
     }
   }
 
+  // Chop is the background, and the mounds that are too short or faint. Every other mound is one
+  // whole swell, so none is lost as chop, and none is trimmed.
+  claim any mounds.peak_of_each_cell(divided, level) returned peak_of {
+    divided == sea and peak_of.size == sea.cells.size and every cell, energy in sea.cells {
+      is_in_swell = energy > level and is_swell_mound(sea, peak_of, level, peak_of[cell])
+      (energy <= level) == is_background(sea.cells, energy) and match result.owners[cell] {
+        :swell(swell) => is_in_swell and result.peaks[swell] == peak_of[cell]
+        :chop | :calm => not is_in_swell
+      }
+    }
+  }
+
+  // Swells are numbered by their energy.
+  claim every swell in 1..result.peaks.size {
+    owned_by(:swell(swell - 1), result.owners, sea.cells)
+      >= owned_by(:swell(swell), result.owners, sea.cells)
+  }
+
   background = background_level(sea.cells)
   peak_of = mounds.peak_of_each_cell(sea, background)
   peaks = swell_peaks(sea, peak_of, background)
@@ -55,6 +92,10 @@ pub fn divide(sea: Grid) -> Division {
   owners = List.filled_by(sea.cells.size, cell => {
     owner_of(sea.cells[cell], background, peaks.find(peak_of[cell]))
   })
+
+  prove every swell, peak in peaks {
+    owned_by(:swell(swell), owners, sea.cells) == mound_energy(sea, peak_of, background, peak)
+  }
 
   Division { owners, peaks }
 }
@@ -95,6 +136,8 @@ pub fn Division.tally(self, energies: [Energy]) -> Tally {
 // Cells up to this level are chop. Otherwise a floor under the whole grid would all go to one
 // swell, which would then seem to come from every direction.
 fn background_level(cells: [Energy]) -> Energy {
+  claim every energy in cells { (energy <= result) == is_background(cells, energy) }
+
   (some(weakest), some(strongest)) = (cells.min(), cells.max()) else panic("a grid has cells")
   max(weakest, strongest * background_percent / 100)
 }
@@ -105,14 +148,51 @@ fn swell_peaks(sea: Grid, peak_of: [Size], background: Energy) -> List<Size> {
     any cell, energy in sea.cells { energy > background and peak_of.get(cell) == peak }
   }
 
-  var mound_energies = Map<Size, Int>()
-  for cell, energy in sea.cells {
-    if energy > background { mound_energies.get_or_insert(peak_of[cell], 0) += energy }
+  claim every cell, energy in sea.cells {
+    if energy > background and peak_of.get(cell) is some(peak) {
+      result.has(peak) == is_swell_mound(sea, peak_of, background, peak)
+    }
   }
 
+  claim every swell in 1..result.size {
+    mound_energy(sea, peak_of, background, result[swell - 1])
+      >= mound_energy(sea, peak_of, background, result[swell])
+  }
+
+  var mound_energies = energy_by_mound(sea, peak_of, background)
   total = sea.cells.sum()
   mound_energies.retain((peak, energy) => is_swell(sea.layout.period_of(peak), energy, total))
-  mound_energies.entry_list().sorted_by(mound => -mound.value).map(mound => mound.key)
+  peaks = mound_energies.entry_list().sorted_by(mound => -mound.value).map(mound => mound.key)
+
+  prove every cell, energy in sea.cells {
+    if energy > background and peak_of.get(cell) is some(peak) {
+      mound_energies.has(peak) == is_swell_mound(sea, peak_of, background, peak)
+    }
+  }
+
+  prove every peak, _ in mound_energies { peaks.has(peak) }
+  peaks
+}
+
+fn energy_by_mound(sea: Grid, peak_of: [Size], background: Energy) -> Map<Size, Int> {
+  claim every peak: Size {
+    (result.get(peak) else 0) == mound_energy(sea, peak_of, background, peak)
+  }
+
+  claim every cell, energy in sea.cells {
+    if energy > background and peak_of.get(cell) is some(peak) { result.has(peak) }
+  }
+
+  claim every peak, _ in result {
+    any cell, energy in sea.cells { energy > background and peak_of.get(cell) == peak }
+  }
+
+  var energies = Map<Size, Int>()
+  for cell, energy in sea.cells {
+    if energy > background { energies.get_or_insert(peak_of[cell], 0) += energy }
+  }
+
+  energies
 }
 
 fn is_swell(peak_period: Seconds, energy: Int, total: Int) -> Bool {

@@ -28,6 +28,13 @@ test "a faint fringe, and a floor under the whole grid, are chop" {
   expect tally_of(["5 5 5 5", "5 50 6 5"]) == Tally { swells: [56], chop: 30 }
 }
 
+test "the background is 1% of the strongest cell, however strong that is" {
+  strongest = each(1_000, 20_099, 65_536, 1_000_000, 16_711_425)
+  fringe = strongest / 100
+  expect tally_of(["0 0 0 0", "{fringe} {strongest} {fringe + 1} 0"])
+    == Tally { swells: [strongest + fringe + 1], chop: fringe }
+}
+
 test "a calm or featureless sea has no swell" {
   expect tally_of(["0 0", "0 0"]) == Tally { swells: [], chop: 0 }
   expect tally_of(["3 3", "3 3"]) == Tally { swells: [], chop: 12 }
@@ -35,11 +42,11 @@ test "a calm or featureless sea has no swell" {
 
 test "a swell is one swell from whichever direction it comes" {
   shape = each([10, 50, 90, 50, 10], [10, 90, 90, 90, 10], [10, 90, 80, 85, 10])
-  first = each(0..36)
+  (first, scale) = (each(0..36), each(1, 185_000))
   var cells = List.filled(72, 0)
-  for offset, energy in shape { cells[36 + (first + offset) % 36] = energy }
+  for offset, energy in shape { cells[36 + (first + offset) % 36] = scale * energy }
   sea = sea_of(36, cells)
-  expect divide(sea).tally(sea.cells) == Tally { swells: [shape.sum()], chop: 0 }
+  expect divide(sea).tally(sea.cells) == Tally { swells: [scale * shape.sum()], chop: 0 }
 }
 
 test "every cell with energy has an owner, and the totals agree" (cells: [Low; 24]) {
