@@ -1,7 +1,7 @@
 // What each beach gets from one grid, and from all of a file's grids together.
 import ./beaches { Beach, Exposure, reaches }
-import ./grid { Grid }
-import ./swells { Division, Tally }
+import ./grid { Energy, Grid }
+import ./swells { Division, Tally, owned_by }
 
 // `beaches` has what reaches each beach, in the order that they were listed.
 pub data Conditions { division: Division, offshore: Tally, beaches: List<Arrival> }
@@ -15,6 +15,15 @@ spec fn energy_reaching(beach: Beach, sea: Grid) -> Int {
   })
 }
 
+// Each swell, and the chop, has the energy of its own cells.
+spec fn is_split_by(division: Division, energies: [Energy], tally: Tally) -> Bool {
+  tally.chop == owned_by(:chop, division.owners, energies)
+    and tally.swells.size == division.peaks.size
+    and every swell, energy in tally.swells {
+      energy == owned_by(:swell(swell), division.owners, energies)
+    }
+}
+
 pub fn conditions(sea: Grid, coast: [Exposure]) -> Conditions {
   require every exposure in coast { exposure.layout.sectors == sea.layout.sectors }
   claim result.offshore.total() == sea.cells.sum()
@@ -22,6 +31,13 @@ pub fn conditions(sea: Grid, coast: [Exposure]) -> Conditions {
   claim every at, arrival in result.beaches {
     arrival.name == coast[at].beach.name
       and arrival.energy.total() == energy_reaching(coast[at].beach, sea)
+  }
+
+  // No energy moves between the swells, or to or from the chop.
+  claim result.division == swells.divide(sea)
+  claim is_split_by(result.division, sea.cells, result.offshore)
+  claim every at, arrival in result.beaches {
+    is_split_by(result.division, coast[at].arriving(sea), arrival.energy)
   }
 
   division = swells.divide(sea)
@@ -37,7 +53,16 @@ pub fn conditions(sea: Grid, coast: [Exposure]) -> Conditions {
 // Energy over many grids. A swell counts once for each grid in which any of it arrives.
 pub data Total { name: Text, swell: Int = 0, chop: Int = 0, swell_count: Int = 0 }
 
+spec fn Total.is_sum_of(self, earlier: Total, tally: Tally) -> Bool {
+  @name == earlier.name
+    and @swell == earlier.swell + tally.swells.sum()
+    and @chop == earlier.chop + tally.chop
+    and @swell_count == earlier.swell_count + tally.swells.count(energy => energy >= 1)
+}
+
 fn Total.add(edit self, tally: Tally) {
+  claim @is_sum_of(old self, tally)
+
   @swell += tally.swells.sum()
   @chop += tally.chop
   @swell_count += tally.swells.count(energy => energy > 0)
@@ -46,16 +71,31 @@ fn Total.add(edit self, tally: Tally) {
 pub type Standings { pub readonly offshore: Total, beaches: List<Total> }
 
 pub fn Standings.new(coast: [Exposure]) -> Standings {
+  claim result.offshore == Total { name: "Offshore", swell: 0, chop: 0, swell_count: 0 }
+  claim result.beaches
+    == coast.map(exposure => Total { name: exposure.beach.name, swell: 0, chop: 0, swell_count: 0 })
+
   totals = coast.map(exposure => Total { name: exposure.beach.name })
   Standings { offshore: Total { name: "Offshore" }, beaches: totals }
 }
 
 pub fn Standings.add(edit self, latest: Conditions) {
   require latest.beaches.size == @beaches.size
+  claim @offshore.is_sum_of(old @offshore, latest.offshore)
+  claim @beaches.size == latest.beaches.size
+  claim every at, total in @beaches {
+    total.is_sum_of((old @beaches)[at], latest.beaches[at].energy)
+  }
 
   @offshore.add(latest.offshore)
   for beach, arrival in latest.beaches { @beaches[beach].add(arrival.energy) }
 }
 
 // The beach with the most swell comes first. Those that tie stay in the order they were listed.
-pub fn Standings.ranked(self) -> List<Total> { @beaches.sorted_by(total => -total.swell) }
+pub fn Standings.ranked(self) -> List<Total> {
+  claim is_permutation(result, @beaches)
+  claim every rank in 1..result.size { result[rank - 1].swell >= result[rank].swell }
+  claim keeps_ties(result, @beaches, (a, b) => a.swell > b.swell)
+
+  @beaches.sorted_by(total => -total.swell)
+}

@@ -32,3 +32,11 @@ test "beaches are ranked by their swell over all the grids" {
     Total { name: "Harbour" },
   ]
 }
+
+test "a swell counts as arriving if even one unit of it does" {
+  energy = each(0, 1, 2)
+  sea = drawn(["0 0 0 0 0 0 0 0", "0 0 0 0 0 50 {energy} 0"])
+  var standings = Standings.new(coast())
+  standings.add(conditions(sea, coast()))
+  expect standings.ranked().has(Total { name: "West", swell: energy, swell_count: min(energy, 1) })
+}

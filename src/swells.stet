@@ -21,7 +21,7 @@ pub data Tally { swells: List<Int>, chop: Int }
 pub spec fn Tally.total(self) -> Int { @swells.sum() + @chop }
 
 // The energy in the cells that belong to `owner`.
-spec fn owned_by(owner: Owner, owners: [Owner], energies: [Energy]) -> Int {
+pub spec fn owned_by(owner: Owner, owners: [Owner], energies: [Energy]) -> Int {
   range_list(0, energies.size)
     .sum(cell => if owners.get(cell) == owner { energies.get(cell) else 0 } else { 0 })
 }
