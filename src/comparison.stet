@@ -1,6 +1,7 @@
 // What each beach gets from one grid, and from all of a file's grids together.
 import ./beaches { Beach, Exposure, reaches }
-import ./grid { Energy, Grid }
+import ./format { StoredGrid }
+import ./grid { Energy, Grid, Sectors }
 import ./swells { Division, Tally, owned_by }
 
 // `beaches` has what reaches each beach, in the order that they were listed.
@@ -8,10 +9,9 @@ pub data Conditions { division: Division, offshore: Tally, beaches: List<Arrival
 pub data Arrival { name: Text, energy: Tally }
 
 // The energy in the cells whose sectors are open to the beach, and not blocked.
-spec fn energy_reaching(beach: Beach, sea: Grid) -> Int {
-  sectors = sea.layout.sectors
-  range_list(0, sea.cells.size).sum(cell => {
-    if reaches(beach, sectors, cell % sectors) { sea.cells.get(cell) else 0 } else { 0 }
+spec fn energy_reaching(beach: Beach, sectors: Sectors, cells: [Int]) -> Int {
+  range_list(0, cells.size).sum(cell => {
+    if reaches(beach, sectors, cell % sectors) { cells.get(cell) else 0 } else { 0 }
   })
 }
 
@@ -30,7 +30,7 @@ pub fn conditions(sea: Grid, coast: [Exposure]) -> Conditions {
   claim result.beaches.size == coast.size
   claim every at, arrival in result.beaches {
     arrival.name == coast[at].beach.name
-      and arrival.energy.total() == energy_reaching(coast[at].beach, sea)
+      and arrival.energy.total() == energy_reaching(coast[at].beach, sea.layout.sectors, sea.cells)
   }
 
   // No energy moves between the swells, or to or from the chop.
@@ -69,6 +69,22 @@ fn Total.add(edit self, tally: Tally) {
 }
 
 pub type Standings { pub readonly offshore: Total, beaches: List<Total> }
+
+// Offshore has all of these grids' energy, and each beach has just what its open sectors let in.
+pub spec fn Standings.accounts_for(
+  self,
+  grids: [StoredGrid],
+  sectors: Sectors,
+  listed: [Beach],
+) -> Bool {
+  @offshore.swell + @offshore.chop == grids.sum(stored => stored.cells.sum())
+    and @beaches.size == listed.size
+    and every at, total in @beaches {
+      total.name == listed[at].name
+        and total.swell + total.chop
+          == grids.sum(stored => energy_reaching(listed[at], sectors, stored.cells))
+    }
+}
 
 pub fn Standings.new(coast: [Exposure]) -> Standings {
   claim result.offshore == Total { name: "Offshore", swell: 0, chop: 0, swell_count: 0 }

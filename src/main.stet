@@ -67,6 +67,11 @@ fn compare_beaches(grid_file: cli.File, beach_file: cli.File, options: ReportOpt
     comparison.conditions.calls.size == Legacy.next_record.calls.size - 1
   }
 
+  // It compares the beaches as they were listed.
+  claim before print_report(_, coast, _, _) {
+    last beach_text.parse returned listed and coast.map(exposure => exposure.beach) == listed
+  }
+
   text = read_text(beach_file)
   listed = beach_text.parse(text) catch e { fail failure(:invalid_input, "{beach_file}: {e}") }
   bytes = read_bytes(grid_file)
@@ -88,9 +93,27 @@ fn print_report(
 
   claim if succeeds { comparison.conditions.calls.size == grids.grid_count }
 
+  // Each grid's table has that grid's own figures.
+  claim before report.grid_table(shown, found) {
+    last comparison.conditions(sea, exposures) returned latest
+      and sea == shown
+      and exposures == coast
+      and latest == found
+  }
+
+  // The totals agree over the whole file, and have nothing from a blocked direction.
+  claim before report.standings_table(totals) {
+    totals.accounts_for(grids.grids(), grids.layout.sectors, coast.map(exposure => exposure.beach))
+  }
+
   var standings = Standings.new(coast)
   for sea in grids.each_grid() {
     invariant _rest.is_at(grids, comparison.conditions.calls.size)
+    invariant standings.accounts_for(
+      grids.grids()[..comparison.conditions.calls.size],
+      grids.layout.sectors,
+      coast.map(exposure => exposure.beach),
+    )
 
     found = comparison.conditions(sea, coast)
     standings.add(found)
