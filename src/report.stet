@@ -9,8 +9,42 @@ const compass_points: List<Text> = [
   "NNW",
 ]
 
+// Each swell's energy is in its own column, and then come the chop and their total.
+spec fn shows_tally(shown: [Text], label: [u8], tally: Tally) -> Bool {
+  count = tally.swells.size
+  shown.size == count + 3
+    and shown[0] == label
+    and (every swell, energy in tally.swells { shown[swell + 1] == decimal_with_commas(energy) })
+    and shown[count + 1] == decimal_with_commas(tally.chop)
+    and shown[count + 2] == decimal_with_commas(tally.total())
+}
+
+spec fn shows_total(shown: [Text], label: [u8], total: Total) -> Bool {
+  shown.size == 5
+    and shown[0] == label
+    and shown[1] == decimal_with_commas(total.swell)
+    and shown[3] == decimal_with_commas(total.swell_count)
+    and shown[4] == decimal_with_commas(total.chop)
+}
+
+pub fn grid_table(sea: Grid, found: Conditions) -> Text { aligned(grid_rows(sea, found)) }
+
 // One grid, with a column for each swell and a row for each beach.
-pub fn grid_table(sea: Grid, found: Conditions) -> Text {
+fn grid_rows(sea: Grid, found: Conditions) -> List<List<Text>> {
+  spec offshore_row = if found.division.peaks.is_empty() { 1 } else { 3 }
+  claim result.size == offshore_row + 1 + found.beaches.size
+  claim shows_tally(result[offshore_row], "Offshore", found.offshore)
+  claim every at, arrival in found.beaches {
+    shows_tally(result[offshore_row + 1 + at], "  ".bytes + arrival.name.bytes, arrival.energy)
+  }
+
+  // A swell's number, direction and period stand over its own energy.
+  claim every swell, peak in found.division.peaks {
+    result[0][swell + 1] == "Swell {swell + 1}"
+      and result[1][swell + 1] == direction_of(sea.layout, peak)
+      and result[2][swell + 1] == "{sea.layout.period_of(peak)} s"
+  }
+
   peaks = found.division.peaks
   var rows: List<List<Text>> = [
     row(
@@ -26,10 +60,18 @@ pub fn grid_table(sea: Grid, found: Conditions) -> Text {
 
   rows.push(tally_row("Offshore", found.offshore))
   for arrival in found.beaches { rows.push(tally_row("  {arrival.name}", arrival.energy)) }
-  aligned(rows)
+  rows
 }
 
-pub fn standings_table(standings: Standings) -> Text {
+pub fn standings_table(standings: Standings) -> Text { aligned(standings_rows(standings)) }
+
+fn standings_rows(standings: Standings) -> List<List<Text>> {
+  claim result.size == 2 + standings.ranked().size
+  claim shows_total(result[1], standings.offshore.name, standings.offshore)
+  claim every rank, total in standings.ranked() {
+    shows_total(result[2 + rank], "  ".bytes + total.name.bytes, total)
+  }
+
   offshore = standings.offshore
   var rows: List<List<Text>> = [
     row("All grids", ["Swell", "Share", "Swells arriving", "Chop"]),
@@ -37,7 +79,7 @@ pub fn standings_table(standings: Standings) -> Text {
   ]
 
   for total in standings.ranked() { rows.push(total_row("  {total.name}", total, offshore)) }
-  aligned(rows)
+  rows
 }
 
 pub fn check_line(grid_count: Int, cell_count: Int) -> Text {
@@ -46,6 +88,10 @@ pub fn check_line(grid_count: Int, cell_count: Int) -> Text {
 }
 
 fn direction_of(layout: Layout, cell: Size) -> Text {
+  claim result.bytes.starts_with(
+    signed_decimal(cell % layout.sectors * 360 / layout.sectors) + "° ".bytes
+  )
+
   bearing = layout.bearing(cell % layout.sectors)
   "{bearing}° {compass_point(bearing)}"
 }
