@@ -1,5 +1,5 @@
 import random
-import ./seas { drawn, sea_of }
+import ./seas { drawn, random_sea, sea_of }
 
 // Letters the mounds in the order that they're met, with a dot for each empty cell.
 fn lettered(rows: [Str]) -> Text {
@@ -47,5 +47,58 @@ test "turning the sea turns its mounds, ties and all" {
     peaks = peak_of_each_cell(sea_of(12, cells), 0)
     turned_peaks = peak_of_each_cell(sea_of(12, moved.map(cell => cells[cell])), 0)
     for cell, peak in turned_peaks { expect moved[peak] == peaks[moved[cell]] }
+  }
+}
+
+// The cells that touch this one, worked out afresh from README.md.
+fn around(sea: Grid, cell: Int) -> List<Int> {
+  width = sea.layout.sectors
+  var found = List<Int>()
+  for row in max(cell / width - 1, 0)..min(cell / width + 2, sea.layout.periods.size) {
+    for turn in -1..=1 { found.push(row * width + (cell + turn).floor_mod(width)) }
+  }
+
+  found
+}
+
+// All that can be reached from a cell without going under three quarters of its energy.
+fn crest_of(sea: Grid, background: Int, start: Int) -> List<Int> {
+  var crest: List<Int> = [start], done = 0
+  while done < crest.size {
+    for other in around(sea, crest[done]) {
+      energy = sea.cells[other]
+      if energy > background and 4 * energy >= 3 * sea.cells[start] { crest.push_unique(other) }
+    }
+
+    done += 1
+  }
+
+  crest
+}
+
+test "mounds are just what flooding and climbing find" (seed: u64) {
+  var rng = random.new(seed)
+  for _ in 0..20 {
+    sea = random_sea(edit rng)
+    background = rng.below(3)
+    peaks = peak_of_each_cell(sea, background)
+    for cell, energy in sea.cells {
+      if energy <= background {
+        expect peaks[cell] == cell
+        continue
+      }
+
+      // A crest with nothing stronger on it has a peak of its own. Any other is part of a slope.
+      crest = crest_of(sea, background, cell)
+      if crest.all(other => sea.cells[other] <= energy) {
+        expect crest.has(peaks[cell]) and crest.all(other => peaks[other] == peaks[cell])
+      } else {
+        expect sea.cells[peaks[cell]] > energy
+      }
+
+      nearby = around(sea, cell)
+      steepest = nearby.filter(other => nearby.all(rival => sea.cells[rival] <= sea.cells[other]))
+      expect steepest.has(cell) or steepest.any(other => peaks[other] == peaks[cell])
+    }
   }
 }

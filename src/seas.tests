@@ -1,5 +1,6 @@
 // Small grids for tests.
-import ./grid { Energy, Grid, Layout }
+import random { Rng }
+import ./grid { Energy, Grid, Layout, max_energy }
 
 // With so few values, a generated sea has many ties and flat tops.
 pub type Low = Int where 0 <= it <= 9
@@ -16,4 +17,12 @@ pub fn sea_of(sectors: Int, cells: [Int]) -> Grid {
 pub fn drawn(rows: [Str]) -> Grid {
   cells = rows.flat_map(row => row.words().map(word => word.to_int() else panic("it's a number")))
   sea_of(cells.size / rows.size, cells)
+}
+
+// A sea of any shape, from faint and full of ties to as strong as the format allows.
+pub fn random_sea(edit rng: Rng) -> Grid {
+  sectors = rng.choice([1, 2, 3, 5, 8, 12, 24]) else panic("there's a choice")
+  strongest = rng.choice([4, 12, 300, max_energy]) else panic("there's a choice")
+  size = sectors * (1 + rng.below(5))
+  sea_of(sectors, List.filled_by(size, _ => Int(rng.below(strongest + 1))))
 }

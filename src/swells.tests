@@ -1,4 +1,5 @@
-import ./seas { Low, drawn, sea_of }
+import random
+import ./seas { Low, drawn, random_sea, sea_of }
 
 fn tally_of(rows: [Str]) -> Tally {
   sea = drawn(rows)
@@ -56,4 +57,19 @@ test "every cell with energy has an owner, and the totals agree" (cells: [Low; 2
   tally = division.tally(sea.cells)
   expect tally.swells.sum() + tally.chop == cells.sum()
   for swell, peak in division.peaks { expect division.owners[peak] == :swell(swell) }
+}
+
+test "wherever north is, a sea has the same swells and chop" (seed: u64) {
+  var rng = random.new(seed)
+  sea = random_sea(edit rng)
+  width = sea.layout.sectors
+  expected = divide(sea).tally(sea.cells)
+  for turn in 1..width {
+    cells = List.filled_by(
+      sea.cells.size,
+      cell => Int(sea.cells[cell / width * width + (cell + turn) % width]),
+    )
+    turned = sea_of(width, cells)
+    expect divide(turned).tally(turned.cells) == expected
+  }
 }
