@@ -5,7 +5,29 @@ import unicode
 import ./beaches { Arc, Beach, Bearing }
 import ./lines { Line, Mistake, content_lines }
 
+spec fn is_written_as(arc: Arc, ends: [u8]) -> Bool {
+  dash = ends.find_where(byte => byte == '-')
+    else return parsed_int(ends) == arc.from and arc.to == arc.from
+  parsed_int(ends[..dash]) == arc.from and parsed_int(ends[dash + 1..]) == arc.to
+}
+
+// Each clause after the colon is understood, and its arc is kept as the kind that it says.
+spec fn keeps_every_arc(line: Str, beach: Beach) -> Bool {
+  line.cut(':').1 is some(clauses) and every clause in clauses.parts(',') {
+    match clause.word_list() {
+      ["open", ends] => any arc in beach.open { is_written_as(arc, ends) }
+      ["blocked", ends] => any arc in beach.blocked { is_written_as(arc, ends) }
+      else => false
+    }
+  }
+}
+
 pub fn parse(text: Str) -> List<Beach> {
+  claim if succeeds {
+    result.size == content_lines(text).size
+      and every at, line in content_lines(text) { keeps_every_arc(line.text, result[at]) }
+  }
+
   var found = List<Beach>(), names = Set<Text>()
   for line in content_lines(text) {
     beach = parse_beach(line)
@@ -25,6 +47,8 @@ pub fn parse(text: Str) -> List<Beach> {
 }
 
 fn parse_beach(line: Line) -> Beach {
+  claim if succeeds { keeps_every_arc(line.text, result) }
+
   // Cutting at the first colon means that no arc can be lost as part of a name.
   (name, some(clauses)) = line.text.cut(':') else fail line.mistake("expected a name and a colon")
   if name.is_blank() { fail line.mistake("a beach needs a name") }
@@ -43,6 +67,8 @@ fn parse_beach(line: Line) -> Beach {
 
 // Reads "350-20", or a single bearing such as "90".
 fn parse_arc(text: Str) -> Arc? {
+  claim if result is some(arc) { is_written_as(arc, text) }
+
   (from, to) = text.cut('-')
   Arc { from: try parse_bearing(from), to: try parse_bearing(to else from) }
 }

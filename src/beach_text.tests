@@ -13,6 +13,13 @@ test "every blocked arc that's listed is kept" (blocked: List<Arc>) {
   expect parse("Cove: open 0-360{clauses}")[0].blocked == blocked
 }
 
+test "every arc is read as it's written" {
+  for from in 0..=360 {
+    expect parse_arc("{from}") == Arc { from, to: from }
+    for to in 0..=360 { expect parse_arc("{from}-{to}") == Arc { from, to } }
+  }
+}
+
 test "a line that isn't understood is refused, and never skipped" {
   line = each(
     "Cove open 0-90",
