@@ -1,5 +1,7 @@
 // These tests run the real main on a simulated machine, with the real C code.
+import random
 import server/scenarios { CommandResult, run_command, write_file }
+import ./model { Survey }
 import ./samples { sample_body, sample_cells, sample_grid, sealed }
 
 fn with_tool(scene: fn()) {
@@ -93,6 +95,20 @@ test "report prints each grid, and then the beaches in order" with scenarios {
   with_tool(() => {
     expect run_command("report sea beaches") == CommandResult { stdout }
     expect run_command("report --summary sea beaches") == CommandResult { stdout: summary }
+  })
+}
+
+test "the whole report is what a plain model works out" (seed: u64, is_summary: Bool)
+    with scenarios {
+  var rng = random.new(seed)
+  survey = Survey.random(edit rng)
+  with_tool(() => {
+    write_file("sea", survey.packed())
+    write_file("beaches", survey.beach_list())
+    outcome = run_command("report sea beaches{if is_summary { " --summary" } else { "" }}")
+    expect outcome.exit_code == 0 and outcome.stderr == ""
+    lines = outcome.stdout.replace(",", "").lines().map(line => line.words().list().join(" "))
+    expect lines.filter(line => not line.is_empty()) == survey.report(is_summary)
   })
 }
 

@@ -1,0 +1,160 @@
+// A slow, plain `report`, written from README.md and NOTES.md. It takes each cell's owner from
+// `swells.divide`, which is checked by itself, and works out all the rest afresh.
+import random { Rng }
+import time
+import ./grid { Energy, Grid, Layout }
+import ./samples { sealed }
+import ./swells { Owner }
+
+data Clause { kind: Text, from: Int, length: Int }
+data Place { name: Text, clauses: List<Clause> }
+pub data Survey { layout: Layout, grids: List<Grid>, body: List<u8>, places: List<Place> }
+
+fn pick(edit rng: Rng, choices: [Int]) -> Int { choices[rng.below(choices.size)] }
+
+// Makes up some grids and beaches. It packs the grids itself, so that no cell is rounded.
+pub fn Survey.random(edit rng: Rng) -> Survey {
+  periods: List<u16> = [69, 70, 95, 130]
+  layout = Layout {
+    sectors: pick(edit rng, [1, 5, 8, 12, 24]),
+    periods: periods[..1 + rng.below(4)],
+  }
+
+  var body = List<u8>(), grids = List<Grid>()
+  body.put_le16(u16(layout.sectors))
+  body.push(u8(layout.periods.size))
+  for period in layout.periods { body.put_le16(period) }
+
+  for _ in 0..rng.below(5) {
+    seconds = u32(pick(edit rng, [0, 3600, 1_800_000_000, 4_294_967_295]))
+    body.put_le32(seconds)
+    scale = pick(edit rng, [1, 1, 300, 65_535])
+    cells = layout.periods.flat_map(_ => random_row(edit rng, layout.sectors, scale, edit body))
+    grids.push(Grid { layout, time: seconds, cells })
+  }
+
+  places = List.filled_by(1 + rng.below(4), number => Place {
+    name: "Beach{9 - number}",
+    clauses: List.filled_by(1 + rng.below(4), _ => random_clause(edit rng)),
+  })
+
+  Survey { layout, grids, body, places }
+}
+
+fn random_row(edit rng: Rng, sectors: Int, scale: Int, edit body: List<u8>) -> List<Energy> {
+  body.put_le16(u16(scale))
+  var cells = List<Energy>()
+  for _ in 0..sectors {
+    level = pick(edit rng, [0, 0, 0, 0, 1, 1, 2, 30, 60, 255])
+    body.push(u8(level))
+    if level == 0 { body.push(1) }
+    cells.push(level * scale)
+  }
+
+  cells
+}
+
+fn random_clause(edit rng: Rng) -> Clause {
+  is_open = rng.below(3) > 0
+  Clause {
+    kind: if is_open { "open" } else { "blocked" },
+    from: rng.below(360),
+    length: rng.below(if is_open { 360 } else { 60 }),
+  }
+}
+
+pub fn Survey.packed(self) -> List<u8> { sealed(@body) }
+
+pub fn Survey.beach_list(self) -> Text {
+  @places
+    .map(place => {
+      arcs = place.clauses.map(arc => "{arc.kind} {arc.from}-{(arc.from + arc.length) % 360}")
+      "{place.name}: {arcs.join(", ")}\n"
+    })
+    .join("")
+}
+
+fn Place.lists(self, kind: Str, degree: Int) -> Bool {
+  @clauses.any(arc => arc.kind == kind and (degree - arc.from).floor_mod(360) <= arc.length)
+}
+
+fn Place.admits(self, sectors: Int, sector: Int) -> Bool {
+  width = 360 / sectors
+  for offset in -(width / 2)..=width / 2 {
+    if @lists("blocked", sector * width + offset) { return false }
+  }
+
+  @lists("open", sector * width)
+}
+
+// What the place gets from each swell, and last from the chop.
+fn Place.energies(self, sea: Grid) -> List<Int> {
+  division = swells.divide(sea)
+  owners = List.filled_by(division.peaks.size, swell => Owner.swell(swell)) + [Owner.chop]
+  owners.map(owner => {
+    var sum = 0
+    for cell, energy in sea.cells {
+      sector = cell % sea.layout.sectors
+      if division.owners[cell] == owner and @admits(sea.layout.sectors, sector) { sum += energy }
+    }
+
+    sum
+  })
+}
+
+// The report's lines, with no blank ones, no commas and one space between words.
+pub fn Survey.report(self, is_summary: Bool) -> List<Text> {
+  offshore = Place { name: "Offshore", clauses: [Clause { kind: "open", from: 0, length: 359 }] }
+  var lines = List<Text>()
+  for sea in @grids {
+    if not is_summary { lines += grid_lines(sea, [offshore] + @places) }
+  }
+
+  lines.push("All grids Swell Share Swells arriving Chop")
+  whole = @swells_at(offshore).sum()
+  for place in [offshore] + @places.sorted_by(listed => -@swells_at(listed).sum()) {
+    arriving = @swells_at(place).filter(energy => energy != 0)
+    chop = @grids.sum(sea => place.energies(sea).last() else 0)
+    lines.push(
+      "{place.name} {arriving.sum()} {share(arriving.sum(), whole)} {arriving.size} {chop}"
+    )
+  }
+
+  cells = @grids.sum(sea => sea.cells.size)
+  noun = if @grids.size == 1 { "grid" } else { "grids" }
+  lines + ["The old unpacker agrees on every cell: {cells} in {@grids.size} {noun}."]
+}
+
+fn Survey.swells_at(self, place: Place) -> List<Int> {
+  @grids.flat_map(sea => {
+    energies = place.energies(sea)
+    copy energies[..energies.size - 1]
+  })
+}
+
+fn share(part: Int, whole: Int) -> Text {
+  if whole == 0 { "-" } else if 0 < 100 * part < whole { "<1%" } else { "{100 * part / whole}%" }
+}
+
+fn grid_lines(sea: Grid, places: [Place]) -> List<Text> {
+  points = "N NNE NE ENE E ESE SE SSE S SSW SW WSW W WNW NW NNW N".words().list()
+  var heading = time.format(Moment.from_seconds(sea.time)).replace(".000", "")
+  var directions = "Peak direction", periods = "Peak period"
+  peaks = swells.divide(sea).peaks
+  for swell, peak in peaks {
+    bearing = peak % sea.layout.sectors * 360 / sea.layout.sectors
+    tenths = sea.layout.periods[peak / sea.layout.sectors]
+    heading.add(" Swell {swell + 1}")
+    directions.add(" {bearing}° {points[(4 * bearing + 45) / 90]}")
+    periods.add(" {tenths / 10}.{tenths % 10} s")
+  }
+
+  var lines: List<Text> = ["{heading} Chop Total"]
+  if not peaks.is_empty() { lines += [directions, periods] }
+  for place in places {
+    energies = place.energies(sea)
+    lines.push("{place.name} {energies.map(energy => "{energy}").join(" ")} {energies.sum()}")
+  }
+
+  lines
+}
