@@ -21,6 +21,13 @@ test "the unpackers agree on whatever the old packer writes" (grids: List<(u32, 
   }
 }
 
+test "the unpackers agree on the widest rows, wherever a long run of zeros ends" {
+  var cells = List.filled(720, u32(0))
+  cells[each(0, 254, 255, 256, 359, 360, 719)] = 16_711_425
+  file = Legacy.pack(Header { sectors: 360, periods: [80, 120] }, [Record { time: 0, cells }])
+  expect check(file).each_grid().map(next => next.cells.map(cell => u32(cell))) == [cells]
+}
+
 // They agree if both read the same cells, or if both refuse the file.
 fn both_agree(file: [u8]) -> Bool {
   _ = check(file) catch e { return e is Damage(_) }

@@ -21,6 +21,12 @@ test "a mistake in the layout is reported with its line" {
   expect parse("sectors 2\nperiods {periods}") fails Mistake { line_number: 2, .. }
 }
 
+test "a line that begins with the wrong word is refused" {
+  expect parse("columns 2\nperiods 8") fails Mistake { line_number: 1, .. }
+  expect parse("sectors 2\n6 8") fails Mistake { line_number: 2, .. }
+  expect parse("{head}at 2027-01-05T06:00:00Z\n1 2\n3 4") fails Mistake { line_number: 3, .. }
+}
+
 test "a time that the format can't hold is refused" {
   stamp = each("1969-12-31T23:59:59Z", "2107-01-01T00:00:00Z", "2027-01-05T06:00:00.5Z", "noon")
   expect parse("{head}grid {stamp}\n1 2\n3 4") fails Mistake { line_number: 3, .. }

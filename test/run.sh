@@ -23,12 +23,23 @@ printf 'sectors 4\nperiods 8.0 12.5\n\ngrid 2027-01-05T06:00:00Z\n0 3 0 0\n0 900
 expect_exit 0 "$PROGRAM" unpack sea.swg
 diff sea.txt out
 
+# Grids keep their own times and the file's order, even if the times repeat or go back.
+{
+  printf 'sectors 2\nperiods 8.0\n'
+  printf '\ngrid %sT06:00:00Z\n%s\n' 2027-01-06 '1 2' 2027-01-05 '3 4' 2027-01-05 '3 4' 2106-01-01 '0 0'
+} > mixed.txt
+"$PROGRAM" pack mixed.txt > mixed.swg
+expect_exit 0 "$PROGRAM" unpack mixed.swg
+diff mixed.txt out
+
 head -c 20 sea.swg > short.swg
 expect_exit 1 "$PROGRAM" unpack short.swg
 expect_text err 'damaged or cut short'
 
 expect_exit 2 "$PROGRAM" unpack missing
 expect_text err 'no such file or folder'
+
+expect_exit 2 "$PROGRAM" report sea.swg
 
 expect_exit 0 "$PROGRAM" --help
 expect_text out usage
@@ -43,4 +54,6 @@ expect_text out 'agrees on every cell: 384 in 2 grids'
 if [ -w /dev/full ]; then
   expect_exit 3 sh -c '"$PROGRAM" pack sea.txt > /dev/full'
   expect_text err 'output was lost'
+  expect_exit 3 sh -c '"$PROGRAM" unpack sea.swg > /dev/full'
+  expect_exit 3 sh -c '"$PROGRAM" report buoy.swg "$0" > /dev/full' "$project/examples/beaches.txt"
 fi
