@@ -32,13 +32,7 @@ pub proof fn changed_byte_is_refused(file: [u8], at: Int, byte: u8) {
   claim contents(file.with_item_at(at, byte)) fails :not_packed | :bad_checksum
 
   end = file.size - 4
-  changed = file.with_item_at(at, byte)
-  if at < end {
-    crc.crc32_shows_change(0, file[..end], at, byte)
-    prove changed[..end] == file[..end].with_item_at(at, byte)
-  } else {
-    prove changed[..end] == file[..end]
-  }
+  if at < end { crc.crc32_shows_change(0, file[..end], at, byte) }
 }
 
 // What's between the magic number and the checksum.
