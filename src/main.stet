@@ -93,7 +93,11 @@ fn print_report(
 
   claim if succeeds { comparison.conditions.calls.size == grids.grid_count }
 
-  // Each grid's table has that grid's own figures.
+  // Each grid gets a table, with that grid's own figures.
+  claim if succeeds {
+    report.grid_table.calls.size == if options.summary { 0 } else { grids.grid_count }
+  }
+
   claim before report.grid_table(shown, found) {
     last comparison.conditions(sea, exposures) returned latest
       and sea == shown
@@ -106,9 +110,17 @@ fn print_report(
     totals.accounts_for(grids.grids(), grids.layout.sectors, coast.map(exposure => exposure.beach))
   }
 
+  // The last line counts just what was compared.
+  claim before report.check_line(grid_count, cell_count) {
+    grid_count == grids.grid_count
+      and cell_count == grid_count * grids.layout.periods.size * grids.layout.sectors
+  }
+
   var standings = Standings.new(coast)
   for sea in grids.each_grid() {
     invariant _rest.is_at(grids, comparison.conditions.calls.size)
+    invariant report.grid_table.calls.size
+      == if options.summary { 0 } else { comparison.conditions.calls.size }
     invariant standings.accounts_for(
       grids.grids()[..comparison.conditions.calls.size],
       grids.layout.sectors,
