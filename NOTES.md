@@ -21,6 +21,8 @@
   grid counts equally in the totals.
 - Swells are numbered by energy within each grid, and aren't followed from one grid to the next. So
   "Swells arriving" counts a swell once for each grid in which any of it arrives.
+- Swells with equal energy are numbered by their first cells, going from the shortest period to the
+  longest, and clockwise from north within each.
 - A beach's share is of the offshore swell energy, rounded down. It's `<1%` for a trace, and `-` if
   there's no swell. Beaches don't compete for energy, so their shares can add up to more than 100%.
 - Beaches that tie stay in the order that they were listed.

@@ -10,6 +10,10 @@ test "overlapping swells are separated, with the largest first" {
   expect tally_of(["0 0 0 0 0 0", "0 90 10 60 70 0"]) == Tally { swells: [130, 100], chop: 0 }
 }
 
+test "swells that tie are numbered by their first cells" {
+  expect divide(drawn(["0 0 0 0 0 0", "0 0 50 0 50 0", "50 0 0 0 0 0"])).peaks == [8, 10, 12]
+}
+
 test "swells from one direction are separated by their periods" {
   expect tally_of(["0 0", "0 50", "0 10", "0 80"]) == Tally { swells: [90, 50], chop: 0 }
 }
