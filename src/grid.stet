@@ -25,4 +25,11 @@ pub fn Grid.timestamp(self) -> Timestamp { Timestamp.of(Moment.from_seconds(@tim
 // The middle of a sector, in degrees clockwise from north.
 pub fn Layout.bearing(self, sector: Size) -> Int { sector * (360 / @sectors) }
 
-pub fn Layout.period_of(self, cell: Size) -> Seconds { Seconds.units(@periods[cell / @sectors]) }
+pub fn Layout.period_of(self, cell: Size) -> Seconds {
+  // The report's claims call this too, so it says which row a cell is in without dividing.
+  claim every row, tenths in @periods {
+    if row * @sectors <= cell < (row + 1) * @sectors { result.units == tenths }
+  }
+
+  Seconds.units(@periods[cell / @sectors])
+}
