@@ -56,22 +56,53 @@ open and no part of it is blocked. Otherwise it gets none.
   Other mounds are chop.
 
 ## What's proved
-These hold for every grid and beach, whenever the calculation returns an answer.
+These hold for every file and every beach. They don't promise that a command finishes.
+
+**Unpacking.** src/format.stet restates FORMAT.md for these proofs.
+- The new unpacker reads exactly the times and cells that the format gives, and accepts a file just
+  when it follows the format.
+- A good file with any one byte changed is refused. Wider damage is refused if it breaks the checksum
+  or the format, so about one random change in four billion could pass the checksum.
+
+**The check against the old unpacker.**
+- A file only passes if the old unpacker was given the same bytes, and read the same layout, the same
+  number of grids, and the same time and cells in every grid.
+- `report` and `unpack` print nothing to standard output until then. The grids that they go on to use
+  are the ones that were compared: all of them, once each and in order.
+
+**Swells.**
 - Each cell with energy belongs to exactly one swell or to chop. Each of those has the energy of its
   own cells, and together they add up to the grid's total.
-- North doesn't cut a swell. A cell that touches a swell, across north or anywhere else, is only left
-  out if it's background, or if the energy where they touch is under three quarters of the swell's
-  peak. No swell's peak has a stronger neighbour.
-- A beach gets nothing from a sector that has a blocked degree in it. Its total for a grid is exactly
-  the energy of its other open sectors.
-- Comparing a grid with the old unpacker's misses no differing cell. `report` and `unpack` only begin
-  their output after the file's check has passed.
+- North doesn't cut a swell. Two cells above the background that touch, across north or anywhere else,
+  are in one mound unless the weaker is under three quarters of both mounds' peaks. No swell's peak
+  has a stronger neighbour.
+- The limits of 1%, 7 seconds and 2% are the ones above. Each mound that meets them is one whole
+  swell, the rest is chop, and swells are numbered by their energy. That separate mounds stay apart,
+  and which side a valley's cells go to, are only tested.
+
+**Beaches.**
+- Every open and blocked arc on a beach's line is kept as it's written, or the list is refused.
+  Splitting the file into lines, and that no arc is made up, are only tested.
+- A beach gets nothing from a sector that has a blocked degree in it. It gets exactly the energy of
+  its other open sectors, in each grid and over the whole file.
+
+**The report.**
+- Each grid's table is made from that grid's own figures. Each energy is in its own row and column,
+  under its swell's number, bearing and period.
+- Each grid adds its swell energy, its chop and its count of arriving swells to the summary, whose
+  offshore swell and chop add up to all the file's cells. Beaches are ranked by swell, and those that
+  tie stay in order.
+- The proofs stop at the text of each entry. Lining the entries up and printing them are only tested.
 
 ## What's checked on every run
-That the new unpacker reads the same cells as the old one. Neither is proved to follow the format.
+That the old unpacker reads the same cells as the new one. Nothing is proved about the C.
 
 ## What's only tested
-The C code; unpacking, and refusing damage; that the check visits every grid; that distinct swells
-are kept apart, and the limits for background and chop; that turning a sea only turns its mounds;
-reading the text files; and adding up over grids, ranking and printing. test/large.sh runs a year of
-hourly grids, and the largest grids that the format holds.
+Besides the parts named above: the C packer and unpacker, and the code that calls them; reading and
+writing grids as text; which kind of damage a message names; beaches' names; that turning a sea leaves
+its swells and chop the same; the times, compass points, shares and headings in the report; and exit
+codes.
+
+The mounds are compared with a plain search by flooding and climbing, and the whole report with a
+plain model (src/model.tests), on made-up seas. test/large.sh runs a year of hourly grids, and the
+largest grids that the format holds.
