@@ -23,6 +23,11 @@ test "a mound that peaks at a short period is chop, but a swell's short tail isn
   expect is_swell(7.0, 1, 1) and not is_swell(6.9, 1, 1)
 }
 
+test "a mound that peaks equally at a short period and a long one is a swell" {
+  expect tally_of(["0 90 80 0 0 0", "0 0 0 90 0 0"]) == Tally { swells: [260], chop: 0 }
+  expect tally_of(["0 90 0 0 0 0", "0 0 80 90 0 0"]) == Tally { swells: [260], chop: 0 }
+}
+
 test "a mound with under 2% of the energy is chop" {
   expect tally_of(["0 0 0 0", "98 0 2 0"]) == Tally { swells: [98, 2], chop: 0 }
   expect tally_of(["0 0 0 0", "99 0 2 0"]) == Tally { swells: [99], chop: 2 }
