@@ -18,6 +18,11 @@ pub fn peak_of_each_cell(sea: Grid, background: Energy) -> List<Size> {
     peak < result.size and result[peak] == peak and sea.cells[peak] >= sea.cells[cell]
   }
 
+  // Of cells that tie, the peak has the longest period, so that a tie can't turn a swell into chop.
+  claim every cell, peak in result {
+    if sea.cells[cell] == sea.cells[peak] { cell / sea.layout.sectors <= peak / sea.layout.sectors }
+  }
+
   // Only a valley parts two cells that touch.
   claim every low, energy in sea.cells {
     every high in 0..sea.cells.size {
