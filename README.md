@@ -53,7 +53,7 @@ open and no part of it is blocked. Otherwise it gets none.
 - Every other cell goes uphill to a peak. Two peaks are one mound unless the pass between them falls
   under three quarters of the lower peak.
 - A mound is a swell if it peaks at 7 seconds or longer, and has at least 2% of the grid's energy.
-  Other mounds are chop.
+  Other mounds are chop. If its strongest cells tie, the longest of their periods counts.
 
 ## What's proved
 These hold for every file and every beach. They don't promise that a command finishes.

@@ -1,7 +1,7 @@
 // Treats a grid as a landscape that wraps around at north, and divides it into mounds of energy.
 // Cells are named by their index in the grid.
 import graph { UnionFind }
-import ./grid { Energy, Grid, Layout }
+import ./grid { Energy, Grid, Layout, Sectors }
 
 // Cells touch at a side or a corner, and the last sector touches the first across north.
 pub spec fn touches(layout: Layout, a: Int, b: Int) -> Bool {
@@ -34,7 +34,7 @@ pub fn peak_of_each_cell(sea: Grid, background: Energy) -> List<Size> {
   }
 
   order = strongest_first(sea, background)
-  var mounds = Mounds.new(sea.cells)
+  var mounds = Mounds.new(sea)
 
   // Slopes come first, so that a cell in a valley goes to the steeper side.
   for cell in order {
@@ -63,12 +63,13 @@ pub fn peak_of_each_cell(sea: Grid, background: Energy) -> List<Size> {
 }
 
 // Each set of cells is a mound, and `peaks` has its strongest cell at the index of its root.
-type Mounds { energies: [Energy], sets: UnionFind, peaks: List<Size> }
+type Mounds { energies: [Energy], width: Sectors, sets: UnionFind, peaks: List<Size> }
   claim @peaks.size == @energies.size
   claim every cell, energy in @energies {
     peak = @peak_of(cell)
     0 <= peak < @energies.size
       and @energies[peak] >= energy
+      and (@energies[peak] > energy or peak / @width >= cell / @width)
       and @sets.smallest_in_set(peak) == @sets.smallest_in_set(cell)
   }
 
@@ -83,15 +84,16 @@ spec fn Mounds.is_settled(self, low: Int, high: Int) -> Bool {
 }
 
 spec fn Mounds.extends(self, earlier: Mounds) -> Bool {
-  @energies == earlier.energies and every low in 0..@energies.size {
+  @energies == earlier.energies and @width == earlier.width and every low in 0..@energies.size {
     every high in 0..@energies.size {
       if earlier.is_settled(low, high) { @is_settled(low, high) }
     }
   }
 }
 
-fn Mounds.new(energies: [Energy]) -> Mounds {
-  Mounds { energies, sets: UnionFind.new(), peaks: List.filled_by(energies.size, cell => cell) }
+fn Mounds.new(sea: Grid) -> Mounds {
+  peaks: List<Size> = List.filled_by(sea.cells.size, cell => cell)
+  Mounds { energies: sea.cells, width: sea.layout.sectors, sets: UnionFind.new(), peaks }
 }
 
 fn Mounds.find_peak(edit self, cell: Size) -> Size {
@@ -140,8 +142,8 @@ fn Mounds.join_unless_valley(edit self, cell: Size, above: Size) {
   other = @find_peak(above)
   if own == other or is_valley(@energies[cell], @energies[own], @energies[other]) { return }
 
+  higher = if @rank(own) > @rank(other) { own } else { other }
   _ = @sets.union(cell, above)
-  higher = if @energies[own] > @energies[other] { own } else { other }
   @peaks[@sets.find(cell)] = higher
 
   // The two mounds now share the higher peak, and the rest keep theirs.
@@ -150,6 +152,9 @@ fn Mounds.join_unless_valley(edit self, cell: Size, above: Size) {
     @peak_of(at) == if was == own or was == other { higher } else { was }
   }
 }
+
+// The stronger of two peaks is the higher, or if they tie, the one with the longer period.
+fn Mounds.rank(self, peak: Size) -> (Energy, Int) { (@energies[peak], peak / @width) }
 
 // Two peaks are separate if the pass between them is under three quarters of the lower one.
 fn is_valley(pass: Energy, peak: Energy, other_peak: Energy) -> Bool {
