@@ -37,4 +37,9 @@ test "a line that isn't understood is refused, and never skipped" {
   expect parse("Point: open 0-90\n{line}") fails Mistake { line_number: 2, .. }
 }
 
+test "a comment that ends with a lone CR doesn't hide the next beach" {
+  listed = parse("Point: open 0-90\n# From an old Mac\rCove: open 90-180\r")
+  expect listed.map(beach => beach.name) == ["Point", "Cove"]
+}
+
 test "an empty list is refused" { expect parse("# None yet\n") fails Mistake { .. } }

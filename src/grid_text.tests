@@ -8,6 +8,10 @@ test "comments, blank lines, CR LF and local times are accepted" {
   expect parse(text).grids == [Grid { layout, time: 3600, cells: [1, 2, 3, 4] }]
 }
 
+test "a comment that ends with a lone CR doesn't hide the next grid" {
+  expect parse("{head}# From an old Mac\rgrid 2027-01-05T06:00:00Z\r1 2\r3 4\r").grids.size == 1
+}
+
 test "what's written reads back the same" (seconds: u32, cells: [Energy; 6]) {
   layout = Layout { sectors: 3, periods: [1, 65_535] }
   sea = Grid { layout, time: seconds, cells: cells[..] }
