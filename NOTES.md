@@ -29,4 +29,5 @@
 - North is both 0 and 360, so `0-360` is the whole compass. One number is an arc of just that degree.
 - An open arc that's too narrow to include any sector's middle lets nothing in.
 - A list with no beaches, or with the same name twice in any case, is refused.
-- In both kinds of text file, blank lines and lines that begin with # are skipped.
+- In both kinds of text file, blank lines and lines that begin with # are skipped. A line may end
+  with LF, CR LF, CR or any other of Unicode's line endings.

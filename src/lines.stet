@@ -1,4 +1,5 @@
 // The lines of a file that people write.
+import unicode
 
 pub data Line { number: Int, text: Str }
 pub data Mistake { line_number: Int, message: LogLine }
@@ -10,13 +11,19 @@ Mistake is Shown {
 // Trims each line, and leaves out those that are blank or begin with #.
 pub fn content_lines(text: Str) -> List<Line> {
   var found = List<Line>()
-  for index, line in text.trim_prefix("\u{feff}").lines() {
+  for index, line in text.lines().flat_map(part => unicode.split_where(part, is_rare_line_end)) {
     trimmed = line.trim()
     if trimmed.is_empty() or trimmed.starts_with("#") { continue }
     found.push(Line { number: index + 1, text: trimmed })
   }
 
   found
+}
+
+// `lines` only knows LF and CR LF, so a comment that ends with one of these would hide what
+// follows.
+fn is_rare_line_end(char: Char) -> Bool {
+  char is '\r' | '\u{b}' | '\u{c}' | '\u{85}' | '\u{2028}' | '\u{2029}'
 }
 
 pub fn Line.mistake(self, take message: LogLine) -> Mistake {
