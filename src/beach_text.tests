@@ -37,6 +37,11 @@ test "a line that isn't understood is refused, and never skipped" {
   expect parse("Point: open 0-90\n{line}") fails Mistake { line_number: 2, .. }
 }
 
+test "a no-break space doesn't make a second beach" {
+  text = "Main Beach: open 0-360\nMain\u{a0}Beach: blocked 0-90"
+  expect parse(text) fails Mistake { line_number: 2, .. }
+}
+
 test "a comment that ends with a lone CR doesn't hide the next beach" {
   listed = parse("Point: open 0-90\n# From an old Mac\rCove: open 90-180\r")
   expect listed.map(beach => beach.name) == ["Point", "Cove"]
