@@ -42,6 +42,15 @@ test "a no-break space doesn't make a second beach" {
   expect parse(text) fails Mistake { line_number: 2, .. }
 }
 
+test "a name is the same whatever its case, spacing and invisible marks, but not its letters" {
+  gap = each(" ", "  ", "\t", "\u{a0}", "\u{202f}", " \u{200b} ")
+  mark = each("", "\u{feff}", "\u{200b}", "\u{ad}", "\u{200e}")
+  first = "Café Cove: open 0-360\n"
+  again = "{mark}{each("Café", "CAFÉ", "cafe\u{301}")}{gap}Co{mark}ve"
+  expect parse("{first}{again}: blocked 0-90") fails Mistake { line_number: 2, .. }
+  expect parse("{first}{again}s: blocked 0-90").size == 2
+}
+
 test "a comment that ends with a lone CR doesn't hide the next beach" {
   listed = parse("Point: open 0-90\n# From an old Mac\rCove: open 90-180\r")
   expect listed.map(beach => beach.name) == ["Point", "Cove"]
