@@ -28,6 +28,7 @@
 - Beaches that tie stay in the order that they were listed.
 - North is both 0 and 360, so `0-360` is the whole compass. One number is an arc of just that degree.
 - An open arc that's too narrow to include any sector's middle lets nothing in.
-- A list with no beaches, or with the same name twice in any case, is refused.
+- A list with no beaches, or with the same name twice, is refused. Case, the kind or number of spaces
+  between words, and invisible characters don't make a name different.
 - In both kinds of text file, blank lines and lines that begin with # are skipped. A line may end
   with LF, CR LF, CR or any other of Unicode's line endings.

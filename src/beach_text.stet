@@ -33,7 +33,7 @@ pub fn parse(text: Str) -> List<Beach> {
     beach = parse_beach(line)
 
     // Otherwise what's blocked on one line could still reach the beach by the other.
-    key = unicode.name_key(beach.name)
+    key = name_key(beach.name)
     if names.has(key) { fail line.mistake("this beach is already listed") }
     names.add(key)
     found.push(beach)
@@ -44,6 +44,13 @@ pub fn parse(text: Str) -> List<Beach> {
   }
 
   found
+}
+
+// Names are the same if they only differ in case, in the spaces between words or in what's
+// invisible.
+fn name_key(name: Str) -> Text {
+  visible = unicode.split_where(name, unicode.is_default_ignorable).join("")
+  unicode.name_key(unicode.words(visible).join(" "))
 }
 
 fn parse_beach(line: Line) -> Beach {
