@@ -74,11 +74,12 @@ These hold for every file and every beach. They don't promise that a command fin
 - Each cell with energy belongs to exactly one swell or to chop. Each of those has the energy of its
   own cells, and together they add up to the grid's total.
 - North doesn't cut a swell. Two cells above the background that touch, across north or anywhere else,
-  are in one mound unless the weaker is under three quarters of both mounds' peaks. No swell's peak
-  has a stronger neighbour.
+  are in one mound unless the weaker is under three quarters of both mounds' peaks. A cell above the
+  background that has stronger neighbours is in the mound of the strongest, or of one that ties for
+  that, across north too. No swell's peak has a stronger neighbour.
 - The limits of 1%, 7 seconds and 2% are the ones above. Each mound that meets them is one whole
-  swell, the rest is chop, and swells are numbered by their energy. That separate mounds stay apart,
-  and which side a valley's cells go to, are only tested.
+  swell, the rest is chop, and swells are numbered by their energy. That separate mounds stay apart
+  is only tested.
 
 **Beaches.**
 - Every open and blocked arc on a beach's line is kept as it's written, or the list is refused.

@@ -10,6 +10,13 @@ pub spec fn touches(layout: Layout, a: Int, b: Int) -> Bool {
   (a / width - b / width).abs() <= 1 and (sector_gap <= 1 or sector_gap == width - 1)
 }
 
+// Nothing that touches `low` is stronger than `high`. On a top, that's `low` itself.
+spec fn is_steepest(sea: Grid, low: Int, high: Int) -> Bool {
+  touches(sea.layout, low, high) and every other, energy in sea.cells {
+    if touches(sea.layout, low, other) { energy <= (sea.cells.get(high) else 0) }
+  }
+}
+
 // Returns, for each cell, the strongest cell of its mound. A cell that's no stronger than
 // `background` is left by itself.
 pub fn peak_of_each_cell(sea: Grid, background: Energy) -> List<Size> {
@@ -23,6 +30,13 @@ pub fn peak_of_each_cell(sea: Grid, background: Energy) -> List<Size> {
     if sea.cells[cell] == sea.cells[peak] { cell / sea.layout.sectors <= peak / sea.layout.sectors }
   }
 
+  // A cell goes up its steepest side, so a slope that crosses north isn't left to another mound.
+  claim every low, energy in sea.cells {
+    if energy > background {
+      any high in 0..sea.cells.size { is_steepest(sea, low, high) and result[low] == result[high] }
+    }
+  }
+
   // Only a valley parts two cells that touch.
   claim every low, energy in sea.cells {
     every high in 0..sea.cells.size {
@@ -34,16 +48,14 @@ pub fn peak_of_each_cell(sea: Grid, background: Energy) -> List<Size> {
   }
 
   order = strongest_first(sea, background)
-  var mounds = Mounds.new(sea)
 
   // Slopes come first, so that a cell in a valley goes to the steeper side.
-  for cell in order {
-    uphill = strongest_neighbour(sea, cell)
-    if sea.cells[uphill] > sea.cells[cell] { mounds.join_unless_valley(cell, uphill) }
-  }
+  uphill = steps_uphill(sea, background)
+  var mounds = Mounds.of_slopes(sea, order, uphill)
 
   // Then flat tops and ripples are joined, across the highest passes first.
   for done, cell in order {
+    invariant every low in order { mounds.peak_of(low) == mounds.peak_of(uphill[low]) }
     invariant every low in order[..done] {
       every high in 0..sea.cells.size {
         if touches(sea.layout, low, high) { mounds.is_settled(low, high) }
@@ -86,7 +98,8 @@ spec fn Mounds.is_settled(self, low: Int, high: Int) -> Bool {
 spec fn Mounds.extends(self, earlier: Mounds) -> Bool {
   @energies == earlier.energies and @width == earlier.width and every low in 0..@energies.size {
     every high in 0..@energies.size {
-      if earlier.is_settled(low, high) { @is_settled(low, high) }
+      (if earlier.is_settled(low, high) { @is_settled(low, high) })
+        and if earlier.peak_of(low) == earlier.peak_of(high) { @peak_of(low) == @peak_of(high) }
     }
   }
 }
@@ -94,6 +107,29 @@ spec fn Mounds.extends(self, earlier: Mounds) -> Bool {
 fn Mounds.new(sea: Grid) -> Mounds {
   peaks: List<Size> = List.filled_by(sea.cells.size, cell => cell)
   Mounds { energies: sea.cells, width: sea.layout.sectors, sets: UnionFind.new(), peaks }
+}
+
+// Joins each cell in `order` to the one that's uphill from it.
+fn Mounds.of_slopes(sea: Grid, order: [Size], uphill: [Size]) -> Mounds {
+  proved require uphill.size == sea.cells.size
+  proved require every cell, next in uphill {
+    next < uphill.size and (next == cell or sea.cells[next] > sea.cells[cell])
+  }
+
+  claim result.energies == sea.cells and result.width == sea.layout.sectors
+  claim every cell in order { result.peak_of(cell) == result.peak_of(uphill[cell]) }
+
+  var mounds = Mounds.new(sea)
+  for done, cell in order {
+    invariant every low in order[..done] { mounds.peak_of(low) == mounds.peak_of(uphill[low]) }
+    invariant every low, next in uphill {
+      mounds.peak_of(low) == low or mounds.peak_of(low) == mounds.peak_of(next)
+    }
+
+    mounds.join_unless_valley(cell, uphill[cell])
+  }
+
+  mounds
 }
 
 fn Mounds.find_peak(edit self, cell: Size) -> Size {
@@ -137,6 +173,18 @@ fn Mounds.join_unless_valley(edit self, cell: Size, above: Size) {
   require cell < @energies.size and above < @energies.size
   claim @extends(old self)
   claim @is_settled(cell, above)
+  claim if (old self).peak_of(cell) == cell { @peak_of(cell) == @peak_of(above) }
+
+  // A cell only changes its peak from the lower of these two to the higher, and not over a valley.
+  spec ends = ((old self).peak_of(cell), (old self).peak_of(above))
+  claim every at in 0..@energies.size {
+    (was, now) = ((old self).peak_of(at), @peak_of(at))
+    if now != was {
+      (ends == (was, now) or ends == (now, was))
+        and @height(was) <= @height(now)
+        and 4 * @height(cell) >= 3 * @height(was)
+    }
+  }
 
   own = @find_peak(cell)
   other = @find_peak(above)
@@ -168,6 +216,8 @@ fn neighbours(layout: Layout, cell: Size) -> [Size; 8] {
     if touches(layout, cell, other) { other == cell or result.has(other) }
   }
 
+  claim every other in result { touches(layout, cell, other) }
+
   width = layout.sectors
   (row, sector) = (cell / width, cell % width)
   left = if sector == 0 { width - 1 } else { sector - 1 }
@@ -187,13 +237,33 @@ fn neighbours(layout: Layout, cell: Size) -> [Size; 8] {
   ]
 }
 
-fn strongest_neighbour(sea: Grid, cell: Size) -> Size {
-  neighbours(sea.layout, cell).max_by(other => sea.cells[other]) else panic("there are eight")
+// Where each cell goes next on its way up. Tops and the background stay where they are.
+fn steps_uphill(sea: Grid, background: Energy) -> List<Size> {
+  claim result.size == sea.cells.size
+  claim every cell, next in result {
+    next < result.size
+      and (next == cell or sea.cells[next] > sea.cells[cell])
+      and if sea.cells[cell] > background { is_steepest(sea, cell, next) } else { next == cell }
+  }
+
+  List.filled_by(sea.cells.size, cell => {
+    if sea.cells[cell] > background { step_uphill(sea, cell) } else { cell }
+  })
+}
+
+fn step_uphill(sea: Grid, cell: Size) -> Size {
+  claim result < sea.cells.size and is_steepest(sea, cell, result)
+  claim result == cell or sea.cells[result] > sea.cells[cell]
+
+  around = neighbours(sea.layout, cell)
+  strongest = around.max_by(other => sea.cells[other]) else panic("there are eight")
+  if sea.cells[strongest] > sea.cells[cell] { strongest } else { cell }
 }
 
 // Scaled rows have many equal cells. Taking those clockwise from north would let north decide how
 // the sea is divided, so they're taken from a sector that the sea itself picks.
 fn strongest_first(sea: Grid, background: Energy) -> List<Size> {
+  claim every cell in result { cell < sea.cells.size and sea.cells[cell] > background }
   claim every cell, energy in sea.cells {
     if energy > background { result.has(cell) }
   }

@@ -35,6 +35,17 @@ test "a mound across north is one mound" {
   expect lettered(["0 0 0 90", "90 0 0 0"]) == "...a/a..."
 }
 
+test "a slope across north goes to its own peak, however many sectors there are" {
+  sectors = each(List.filled_by(356, at => at + 5).filter(count => 360 % count == 0))
+  var cells = List.filled(sectors, 0)
+  clockwise = each(1, -1)
+  first = each(-3..=3)
+  places = List.filled_by(3, step => (first + clockwise * step).floor_mod(sectors))
+  for step, energy in [90, 20, 60] { cells[places[step]] = energy }
+  peaks = peak_of_each_cell(sea_of(sectors, cells), 0)
+  expect places.map(cell => Int(peaks[cell])) == [places[0], places[0], places[2]]
+}
+
 test "a real valley at north still divides" { expect lettered(["5 90 0 0 0 80"]) == "aa...b" }
 test "the shortest and longest periods don't touch" { expect lettered(["9", "0", "9"]) == "a/./b" }
 
