@@ -77,9 +77,10 @@ These hold for every file and every beach. They don't promise that a command fin
   are in one mound unless the weaker is under three quarters of both mounds' peaks. A cell above the
   background that has stronger neighbours is in the mound of the strongest, or of one that ties for
   that, across north too. No swell's peak has a stronger neighbour.
+- Separate mounds stay apart. From each cell above the background, there's a way to its mound's peak
+  that never goes into the background, or under three quarters of that cell's energy.
 - The limits of 1%, 7 seconds and 2% are the ones above. Each mound that meets them is one whole
-  swell, the rest is chop, and swells are numbered by their energy. That separate mounds stay apart
-  is only tested.
+  swell, the rest is chop, and swells are numbered by their energy.
 
 **Beaches.**
 - Every open and blocked arc on a beach's line is kept as it's written, or the list is refused.

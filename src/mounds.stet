@@ -1,7 +1,9 @@
 // Treats a grid as a landscape that wraps around at north, and divides it into mounds of energy.
 // Cells are named by their index in the grid.
+part ridges
+
 import graph { UnionFind }
-import ./grid { Energy, Grid, Layout, Sectors }
+import ./grid { Energy, Grid, Layout, Sectors, max_energy }
 
 // Cells touch at a side or a corner, and the last sector touches the first across north.
 pub spec fn touches(layout: Layout, a: Int, b: Int) -> Bool {
@@ -16,6 +18,29 @@ spec fn is_steepest(sea: Grid, low: Int, high: Int) -> Bool {
     if touches(sea.layout, low, other) { energy <= (sea.cells.get(high) else 0) }
   }
 }
+
+// `sides` parts the sea in two, and every pass between the parts is under `level`.
+spec fn is_parted(sea: Grid, level: Int, sides: [Bool]) -> Bool {
+  every a, first in sea.cells {
+    every b, second in sea.cells {
+      if touches(sea.layout, a, b) and min(first, second) >= level { sides.get(a) == sides.get(b) }
+    }
+  }
+}
+
+// You can get from `a` to `b` without going under `level`, since no such valley runs between them.
+spec fn has_ridge(sea: Grid, level: Int, a: Int, b: Int) -> Bool {
+  opaque
+
+  claim if a == b { result }
+
+  every sides: List<Bool> {
+    if is_parted(sea, level, sides) { sides.get(a) == sides.get(b) }
+  }
+}
+
+// The lowest ground that's above the background, and isn't a valley for a cell with this energy.
+spec fn foot_of(energy: Int, background: Int) -> Int { max((3 * energy + 3) / 4, background + 1) }
 
 // Returns, for each cell, the strongest cell of its mound. A cell that's no stronger than
 // `background` is left by itself.
@@ -47,13 +72,21 @@ pub fn peak_of_each_cell(sea: Grid, background: Energy) -> List<Size> {
     }
   }
 
+  // No valley lies between a cell and its peak. So two peaks with one between them stay apart.
+  claim every cell, energy in sea.cells {
+    if energy > background {
+      has_ridge(sea, foot_of(energy, background), cell, result[cell])
+    }
+  }
+
   order = strongest_first(sea, background)
 
   // Slopes come first, so that a cell in a valley goes to the steeper side.
   uphill = steps_uphill(sea, background)
-  var mounds = Mounds.of_slopes(sea, order, uphill)
+  var mounds = Mounds.of_slopes(sea, background, order, uphill)
 
   // Then flat tops and ripples are joined, across the highest passes first.
+  spec var level = max_energy
   for done, cell in order {
     invariant every low in order { mounds.peak_of(low) == mounds.peak_of(uphill[low]) }
     invariant every low in order[..done] {
@@ -62,7 +95,12 @@ pub fn peak_of_each_cell(sea: Grid, background: Energy) -> List<Size> {
       }
     }
 
-    mounds.join_neighbours(sea.layout, cell)
+    invariant mounds.has_ridges(sea, background, level)
+    invariant if done < order.size { sea.cells[order[done]] <= level }
+
+    proof lowering_keeps_ridges(mounds, sea, background, level, sea.cells[cell])
+    spec level = sea.cells[cell]
+    mounds.join_neighbours(sea, cell)
   }
 
   prove every low, energy in sea.cells {
@@ -104,18 +142,36 @@ spec fn Mounds.extends(self, earlier: Mounds) -> Bool {
   }
 }
 
+// A cell only changes its peak from the lower of these two's to the higher, and not over a valley.
+spec fn Mounds.is_join_of(self, earlier: Mounds, cell: Int, above: Int) -> Bool {
+  ends = (earlier.peak_of(cell), earlier.peak_of(above))
+  every at in 0..@energies.size {
+    (was, now) = (earlier.peak_of(at), @peak_of(at))
+    if now != was {
+      (ends == (was, now) or ends == (now, was))
+        and @height(was) <= @height(now)
+        and 4 * @height(cell) >= 3 * @height(was)
+    }
+  }
+}
+
 fn Mounds.new(sea: Grid) -> Mounds {
   peaks: List<Size> = List.filled_by(sea.cells.size, cell => cell)
   Mounds { energies: sea.cells, width: sea.layout.sectors, sets: UnionFind.new(), peaks }
 }
 
 // Joins each cell in `order` to the one that's uphill from it.
-fn Mounds.of_slopes(sea: Grid, order: [Size], uphill: [Size]) -> Mounds {
+fn Mounds.of_slopes(sea: Grid, background: Energy, order: [Size], uphill: [Size]) -> Mounds {
   proved require uphill.size == sea.cells.size
   proved require every cell, next in uphill {
     next < uphill.size and (next == cell or sea.cells[next] > sea.cells[cell])
   }
 
+  proved require every cell in order {
+    cell < uphill.size and sea.cells[cell] > background and touches(sea.layout, cell, uphill[cell])
+  }
+
+  claim result.has_ridges(sea, background, max_energy)
   claim result.energies == sea.cells and result.width == sea.layout.sectors
   claim every cell in order { result.peak_of(cell) == result.peak_of(uphill[cell]) }
 
@@ -126,7 +182,15 @@ fn Mounds.of_slopes(sea: Grid, order: [Size], uphill: [Size]) -> Mounds {
       mounds.peak_of(low) == low or mounds.peak_of(low) == mounds.peak_of(next)
     }
 
+    invariant mounds.has_ridges(sea, background, max_energy)
+
+    spec earlier = mounds
     mounds.join_unless_valley(cell, uphill[cell])
+    prove mounds.has_ridges(sea, background, max_energy) by {
+      if earlier.peak_of(cell) != earlier.peak_of(uphill[cell]) {
+        join_keeps_ridges(earlier, mounds, sea, background, max_energy, cell, uphill[cell])
+      }
+    }
   }
 
   mounds
@@ -153,18 +217,31 @@ fn Mounds.into_peaks(take self) -> List<Size> {
   found
 }
 
-fn Mounds.join_neighbours(edit self, layout: Layout, cell: Size) {
-  require cell < @energies.size == layout.periods.size * layout.sectors
+fn Mounds.join_neighbours(edit self, sea: Grid, cell: Size) {
+  require cell < sea.cells.size
+  proved require @energies == sea.cells
   claim @extends(old self)
+  claim @keeps_ridges(old self, sea, sea.cells[cell])
   claim every other in 0..@energies.size {
-    if touches(layout, cell, other) { @is_settled(cell, other) }
+    if touches(sea.layout, cell, other) { @is_settled(cell, other) }
   }
 
-  around = neighbours(layout, cell)
+  around = neighbours(sea.layout, cell)
   for done, other in around {
     invariant every earlier in around[..done] { @is_settled(cell, earlier) }
+    invariant @keeps_ridges(old self, sea, sea.cells[cell])
 
-    if @energies[other] >= @energies[cell] { @join_unless_valley(cell, other) }
+    if @energies[other] >= @energies[cell] {
+      spec earlier = self
+      @join_unless_valley(cell, other)
+      prove every background in 0..sea.cells[cell] {
+        if earlier.has_ridges(sea, background, sea.cells[cell]) {
+          @has_ridges(sea, background, sea.cells[cell])
+        }
+      } by {
+        join_keeps_ridges(earlier, self, sea, background, sea.cells[cell], cell, other)
+      }
+    }
   }
 }
 
@@ -174,17 +251,7 @@ fn Mounds.join_unless_valley(edit self, cell: Size, above: Size) {
   claim @extends(old self)
   claim @is_settled(cell, above)
   claim if (old self).peak_of(cell) == cell { @peak_of(cell) == @peak_of(above) }
-
-  // A cell only changes its peak from the lower of these two to the higher, and not over a valley.
-  spec ends = ((old self).peak_of(cell), (old self).peak_of(above))
-  claim every at in 0..@energies.size {
-    (was, now) = ((old self).peak_of(at), @peak_of(at))
-    if now != was {
-      (ends == (was, now) or ends == (now, was))
-        and @height(was) <= @height(now)
-        and 4 * @height(cell) >= 3 * @height(was)
-    }
-  }
+  claim @is_join_of(old self, cell, above)
 
   own = @find_peak(cell)
   other = @find_peak(above)
