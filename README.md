@@ -83,8 +83,8 @@ These hold for every file and every beach. They don't promise that a command fin
   swell, the rest is chop, and swells are numbered by their energy.
 
 **Beaches.**
-- Every open and blocked arc on a beach's line is kept as it's written, or the list is refused.
-  Splitting the file into lines, and that no arc is made up, are only tested.
+- A beach has just the open and blocked arcs that are written after the colon on its line, or the
+  list is refused. Splitting the file into lines, and that a good list is accepted, are only tested.
 - A beach gets nothing from a sector that has a blocked degree in it. It gets exactly the energy of
   its other open sectors, in each grid and over the whole file.
 

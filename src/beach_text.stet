@@ -22,10 +22,23 @@ spec fn keeps_every_arc(line: Str, beach: Beach) -> Bool {
   }
 }
 
+spec fn lists(clauses: [u8], kind: [u8], arc: Arc) -> Bool {
+  any clause in clauses.parts(',') {
+    clause.word_list() is [word, ends] and word == kind and is_written_as(arc, ends)
+  }
+}
+
+spec fn makes_up_no_arc(line: Str, beach: Beach) -> Bool {
+  line.cut(':').1 is some(clauses)
+    and (every arc in beach.open { lists(clauses, "open", arc) })
+    and every arc in beach.blocked { lists(clauses, "blocked", arc) }
+}
+
 pub fn parse(text: Str) -> List<Beach> {
   claim if succeeds {
-    result.size == content_lines(text).size
-      and every at, line in content_lines(text) { keeps_every_arc(line.text, result[at]) }
+    result.size == content_lines(text).size and every at, line in content_lines(text) {
+      keeps_every_arc(line.text, result[at]) and makes_up_no_arc(line.text, result[at])
+    }
   }
 
   var found = List<Beach>(), names = Set<Text>()
@@ -54,7 +67,9 @@ fn name_key(name: Str) -> Text {
 }
 
 fn parse_beach(line: Line) -> Beach {
-  claim if succeeds { keeps_every_arc(line.text, result) }
+  claim if succeeds {
+    keeps_every_arc(line.text, result) and makes_up_no_arc(line.text, result)
+  }
 
   // Cutting at the first colon means that no arc can be lost as part of a name.
   (name, some(clauses)) = line.text.cut(':') else fail line.mistake("expected a name and a colon")
