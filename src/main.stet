@@ -68,6 +68,10 @@ fn compare_beaches(grid_file: cli.File, beach_file: cli.File, options: ReportOpt
   }
 
   // It compares the beaches as they were listed.
+  claim before beach_text.parse(parsed) {
+    last read_text(beach_file) returned whole and parsed == whole
+  }
+
   claim before print_report(_, coast, _, _) {
     last beach_text.parse returned listed and coast.map(exposure => exposure.beach) == listed
   }
@@ -178,6 +182,7 @@ fn pack(file: cli.File) {
 fn run(command: Command) {
   // Otherwise a command could print before its check, and still keep its claim on `with_stdout`.
   claim never uses Console except [io.with_stdout]
+  claim never uses io.with_stdout except [compare_beaches, unpack, pack]
 
   match command {
     :report(grids, beach_file, options) => compare_beaches(grids, beach_file, options)
@@ -187,6 +192,9 @@ fn run(command: Command) {
 }
 
 fn main() -> u8 {
+  // Only the help is printed outside a command.
+  claim never uses Console except [run, cli.read, cli.report]
+
   command = cli.read<Command>("swell") catch e { return cli.report(e) }
   run(command) catch e {
     return match e {
