@@ -34,7 +34,8 @@ by their swell energy. The example ends like this:
     The old unpacker agrees on every cell: 384 in 2 grids.
 
 It exits with 1 for damaged or mistaken input, 2 for a wrong argument or a file that can't be read,
-3 if output was lost, and 4 if the two unpackers disagree.
+3 if output was lost, and 4 if the two unpackers disagree. A closed pipe, as with `| head`, ends it
+quietly with 141.
 
 [FORMAT.md](FORMAT.md) describes the packed files. The old C is in legacy/, and runs in a sandbox.
 

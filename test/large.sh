@@ -41,6 +41,11 @@ make_sea 8760 36 30 '(s + g) % 36 < 12 ? 200 - r * 5 - (s + g) % 36 : 0'
 check_sea 8760
 grep -qx 'The old unpacker agrees on every cell: 9,460,800 in 8,760 grids.' report
 
+# A reader that stops early is no success, and needs no message.
+{ "$PROGRAM" unpack sea.swg 2> err || echo $? > code; } | head -n 1 > /dev/null
+[ "$(cat code)" = 141 ]
+[ ! -s err ]
+
 # One flat ridge at the greatest energy, which winds through the whole grid.
 make_sea 3 360 255 's > 0 && (r % 2 == 0 || s == (r % 4 == 1 ? 1 : 359)) ? 16711425 : 0'
 check_sea 3
