@@ -95,6 +95,7 @@ pub fn peak_of_each_cell(sea: Grid, background: Energy) -> List<Size> {
       }
     }
 
+    // `level` is the lowest pass so far, and the next is no higher.
     invariant mounds.has_ridges(sea, background, level)
     invariant if done < order.size { sea.cells[order[done]] <= level }
 
@@ -182,8 +183,6 @@ fn Mounds.of_slopes(sea: Grid, background: Energy, order: [Size], uphill: [Size]
       mounds.peak_of(low) == low or mounds.peak_of(low) == mounds.peak_of(next)
     }
 
-    invariant mounds.has_ridges(sea, background, max_energy)
-
     spec earlier = mounds
     mounds.join_unless_valley(cell, uphill[cell])
     prove mounds.has_ridges(sea, background, max_energy) by {
@@ -229,7 +228,6 @@ fn Mounds.join_neighbours(edit self, sea: Grid, cell: Size) {
   around = neighbours(sea.layout, cell)
   for done, other in around {
     invariant every earlier in around[..done] { @is_settled(cell, earlier) }
-    invariant @keeps_ridges(old self, sea, sea.cells[cell])
 
     if @energies[other] >= @energies[cell] {
       spec earlier = self

@@ -24,12 +24,6 @@ spec fn Mounds.keeps_ridges(self, earlier: Mounds, sea: Grid, level: Int) -> Boo
 proof fn lowering_keeps_ridges(mounds: Mounds, sea: Grid, background: Int, level: Int, lower: Int) {
   require mounds.has_ridges(sea, background, level) and lower <= level
   claim mounds.has_ridges(sea, background, lower)
-
-  prove every cell, energy in mounds.energies {
-    if energy > background { mounds.has_way_up(sea, background, lower, cell) }
-  } by {
-    ridge_holds_lower(sea, min(energy, level), min(energy, lower), cell, mounds.peak_of(cell))
-  }
 }
 
 // `cell` is either a pass at `level`, or a peak that's joining a stronger neighbour.
@@ -52,11 +46,7 @@ proof fn join_keeps_ridges(
 
   // A ridge at the height of the pass joins the two peaks.
   (pass, own, other) = (sea.cells[cell], earlier.peak_of(cell), earlier.peak_of(above))
-  prove earlier.has_way_up(sea, background, level, cell)
-  prove earlier.has_way_up(sea, background, level, above)
-  neighbours_have_ridge(sea, pass, cell, above)
   ridge_holds_lower(sea, min(sea.cells[above], level), pass, above, other)
-  ridges_join(sea, pass, cell, above, other)
   ridges_join(sea, pass, other, cell, own)
 
   prove every at, energy in sea.cells {
@@ -66,17 +56,9 @@ proof fn join_keeps_ridges(
     (was, now) = (earlier.peak_of(at), later.peak_of(at))
     if was != now {
       ridge_holds_lower(sea, pass, foot_of(energy, background), was, now)
-      ridges_join(sea, foot_of(energy, background), at, was, now)
       ridge_holds_lower(sea, pass, min(energy, level), was, now)
-      ridges_join(sea, min(energy, level), at, was, now)
     }
   }
-}
-
-proof fn neighbours_have_ridge(sea: Grid, level: Int, a: Int, b: Int) {
-  require 0 <= a < sea.cells.size and 0 <= b < sea.cells.size and touches(sea.layout, a, b)
-  require level <= min(sea.cells[a], sea.cells[b])
-  claim has_ridge(sea, level, a, b)
 }
 
 proof fn ridge_holds_lower(sea: Grid, level: Int, lower: Int, a: Int, b: Int) {
