@@ -6,6 +6,16 @@
   understate a beach, but never gives it energy from a blocked direction.
 - **What is a separate swell, and what is chop?** The spec gives no thresholds. The ones in README.md
   are our choice, and haven't been tried on a real buoy's records.
+- **Should an uneven floor under the whole grid be chop?** Above 1% of the strongest cell, only the
+  weakest cells are, and the rest of the floor can join a swell. The packer's rounding is enough to
+  make it uneven, so a beach that faces away can be shown some of that swell. The alternative is a
+  margin over the weakest cell, which would turn more of a broad swell into chop.
+- **Which way does a flat-topped swell come from?** Its peak direction is that of one of its strongest
+  cells, which may be at the top's edge: a top from 330° to 30° can be shown as 30°. The alternative
+  is the top's middle. No energy depends on this.
+- **Should a beach with only blocked arcs be open everywhere else?** It gets nothing, with no warning,
+  as does one whose open arcs are too narrow to include a sector's middle. Either could be refused
+  instead.
 
 ## Rules that always hold
 1. Every cell that I'm shown is the one that the old unpacker reads. If the two readers differ
@@ -14,7 +24,7 @@
 3. The swells and the chop add up to the grid's total, to the last unit.
 4. A swell straddling north stays one swell.
 5. A beach gets no energy from directions listed as blocked.
-6. A damaged file is refused, and never read as a different sea.
+6. A file that breaks the format or its checksum is refused, and never read as a different sea.
 
 ## Other rules
 - Grids are reported in the file's order, in UTC. Their times may repeat or be out of order, and each
@@ -23,7 +33,9 @@
   "Swells arriving" counts a swell once for each grid in which any of it arrives.
 - Swells with equal energy are numbered by their first cells, going from the shortest period to the
   longest, and clockwise from north within each.
-- A beach's share is of the offshore swell energy, rounded down. It's `<1%` for a trace, and `-` if
+- A ripple in the valley between two swells joins just one of them. A flat valley floor isn't split
+  down its middle, so nearly all of it may go to one.
+ is of the offshore swell energy, rounded down. It's `<1%` for a trace, and `-` if
   there's no swell. Beaches don't compete for energy, so their shares can add up to more than 100%.
 - Beaches that tie stay in the order that they were listed.
 - North is both 0 and 360, so `0-360` is the whole compass. One number is an arc of just that degree.

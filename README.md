@@ -63,7 +63,8 @@ These hold for every file and every beach. They don't promise that a command fin
 - The new unpacker reads exactly the times and cells that the format gives, and accepts a file just
   when it follows the format.
 - A good file with any one byte changed is refused. Wider damage is refused if it breaks the checksum
-  or the format, so about one random change in four billion could pass the checksum.
+  or the format, so about one random change in four billion could pass the checksum, and a change
+  that's made on purpose can.
 
 **The check against the old unpacker.**
 - A file only passes if the old unpacker was given the same bytes, and read the same layout, the same
@@ -101,10 +102,11 @@ These hold for every file and every beach. They don't promise that a command fin
 That the old unpacker reads the same cells as the new one. Nothing is proved about the C.
 
 ## What's only tested
-Besides the parts named above: the C packer and unpacker, and the code that calls them; reading and
-writing grids as text; which kind of damage a message names; beaches' names; that turning a sea leaves
-its swells and chop the same; the times, compass points, shares and headings in the report; and exit
-codes.
+Besides the parts named above: the C packer and unpacker, and the code that calls them; reading the
+files; that the check passes when the unpackers agree; reading and writing grids as text; which kind
+of damage a message names; beaches' names, and refusing one that's listed twice; that turning a sea
+leaves its swells and chop the same; the times, compass points, shares and headings in the report; and
+exit codes.
 
 The mounds are compared with a plain search by flooding and climbing, and the whole report with a
 plain model (src/model.tests), on made-up seas. test/large.sh runs a year of hourly grids, and the
