@@ -3,6 +3,7 @@ import random
 import server/scenarios { CommandResult, run_command, write_file }
 import ./model { Survey }
 import ./samples { sample_body, sample_cells, sample_grid, sealed }
+import ./seas { drawn }
 
 fn with_tool(scene: fn()) {
   scenarios.run(main, autostart: false, () => {
@@ -128,4 +129,46 @@ test "a mistake in the beaches is reported with its line" with scenarios {
     write_file("beaches", "Cove: open 0-90\nCove: blocked 10")
     expect run_command("report sea beaches") == CommandResult { exit_code: 1, stderr }
   })
+}
+
+// One grid, as the old packer packs it. The periods are in tenths of a second.
+fn packed_grid(time: u32, periods: [u16], rows: [Str]) -> List<u8> {
+  sea = drawn(rows)
+  header = Header { sectors: u16(sea.layout.sectors), periods }
+  Legacy.pack(header, [Record { time, cells: sea.cells.map(cell => u32(cell)) }])
+}
+
+fn expect_report(sea: [u8], beach_list: Str, stdout: Str) {
+  with_tool(() => {
+    write_file("sea", sea)
+    write_file("beaches", beach_list)
+    expect run_command("report sea beaches") == CommandResult { stdout }
+  })
+}
+
+const north_and_south = "North: open 315-45\nSouth: open 135-225\n"
+
+test "a beach that faces away from a swell over a flat floor gets none of it" with scenarios {
+  sea = packed_grid(
+    1_799_366_400,
+    [80, 100, 120],
+    ["17 17 17 17 17 17 17 17", "17 17 17 304 888 304 17 17", "17 17 17 17 17 17 17 17"],
+  )
+  stdout = """
+    2027-01-08T00:00:00Z  Swell 1  Chop  Total
+    Peak direction         180° S
+    Peak period            10.0 s
+    Offshore                1,496   352  1,848
+      North                     0   150    150
+      South                 1,496   102  1,598
+
+    All grids  Swell  Share  Swells arriving  Chop
+    Offshore   1,496   100%                1   352
+      South    1,496   100%                1   102
+      North        0     0%                0   150
+
+    The old unpacker agrees on every cell: 24 in 1 grid.
+
+    """
+  expect_report(sea, north_and_south, stdout)
 }
