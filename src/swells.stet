@@ -100,6 +100,23 @@ pub fn divide(sea: Grid) -> Division {
   Division { owners, peaks }
 }
 
+// The packer moves a cell by at most half its row's scale, which is largest in the row that has the
+// strongest cell (FORMAT.md).
+spec fn could_be_packed_as(measured: [Energy], cells: [Energy]) -> Bool {
+  scale = ((measured.max() else 0) + 254) / 255
+  cells.size == measured.size
+    and every cell, energy in measured { 2 * ((cells.get(cell) else 0) - energy).abs() <= scale }
+}
+
+// A floor that was flat before packing, with nothing under it, is all chop afterwards.
+pub proof fn flat_floor_is_chop(measured: [Energy], floor: Energy, sea: Grid) {
+  require could_be_packed_as(measured, sea.cells)
+  require every energy in measured { energy >= floor }
+  claim every cell, owner in divide(sea).owners {
+    if measured[cell] == floor and sea.cells[cell] > 0 { owner is :chop }
+  }
+}
+
 // `swell` is the swell that the cell's mound is, if it is one.
 fn owner_of(energy: Energy, background: Energy, swell: Size?) -> Owner {
   if energy == 0 { return :calm }

@@ -1,4 +1,7 @@
 import random
+import ./grid { max_energy }
+import ./legacy { Header, Legacy, Record }
+import ./packed { Reader }
 import ./seas { Low, drawn, random_sea, sea_of }
 
 fn tally_of(rows: [Str]) -> Tally {
@@ -43,6 +46,33 @@ test "the background is 1% of the strongest cell, however strong that is" {
   fringe = strongest / 100
   expect tally_of(["0 0 0 0", "{fringe} {strongest} {fringe + 1} 0"])
     == Tally { swells: [strongest + fringe + 1], chop: fringe }
+}
+
+fn packed_and_unpacked(sea: Grid) -> Grid {
+  header = Header { sectors: u16(sea.layout.sectors), periods: sea.layout.periods }
+  file = Legacy.pack(header, [Record { time: sea.time, cells: sea.cells.map(cell => u32(cell)) }])
+  var reader = Reader.open(file)
+  reader.next_grid() else panic("the file has a grid")
+}
+
+test "a floor that was flat before packing is all chop afterwards" (seed: u64) {
+  var rng = random.new(seed)
+  for limit in [300, 600, 2_000, 100_000, max_energy] {
+    floor = rng.below(limit)
+    var measured = List<Int>()
+    for _ in 0..4 {
+      // Each row rises to its own height, and so gets its own scale.
+      rise = rng.below(limit - floor + 1)
+      for _ in 0..8 {
+        measured.push(floor + if rng.below(4) == 0 { rng.below(rise + 1) } else { 0 })
+      }
+    }
+
+    sea = packed_and_unpacked(sea_of(8, measured))
+    for cell, owner in divide(sea).owners {
+      if measured[cell] == floor and sea.cells[cell] > 0 { expect owner == :chop }
+    }
+  }
 }
 
 test "a calm or featureless sea has no swell" {
