@@ -6,10 +6,6 @@
   understate a beach, but never gives it energy from a blocked direction.
 - **What is a separate swell, and what is chop?** The spec gives no thresholds. The ones in README.md
   are our choice, and haven't been tried on a real buoy's records.
-- **Should an uneven floor under the whole grid be chop?** Above 1% of the strongest cell, only the
-  weakest cells are, and the rest of the floor can join a swell. The packer's rounding is enough to
-  make it uneven, so a beach that faces away can be shown some of that swell. The alternative is a
-  margin over the weakest cell, which would turn more of a broad swell into chop.
 - **Which way does a flat-topped swell come from?** Its peak direction is that of one of its strongest
   cells, which may be at the top's edge: a top from 330° to 30° can be shown as 30°. The alternative
   is the top's middle. No energy depends on this.
@@ -25,6 +21,7 @@
 4. A swell straddling north stays one swell.
 5. A beach gets no energy from directions listed as blocked.
 6. A file that breaks the format or its checksum is refused, and never read as a different sea.
+7. A floor that was flat before packing, with nothing under it, is all chop afterwards.
 
 ## Other rules
 - Grids are reported in the file's order, in UTC. Their times may repeat or be out of order, and each

@@ -49,12 +49,17 @@ may cross north, as `320-80` does. A beach gets all of a sector's energy if the 
 open and no part of it is blocked. Otherwise it gets none.
 
 ## Swells and chop
-- Background cells are chop. Those are a grid's weakest cells, and any with at most 1% of the energy
-  of its strongest.
+- Background cells are chop. A cell is background when its energy, less that of the grid's weakest
+  cell, is at most 1% of the strongest cell's, with nothing rounded. With a weakest of 20 and a
+  strongest of 1,000, a cell of 30 is background and one of 31 isn't.
 - Every other cell goes uphill to a peak. Two peaks are one mound unless the pass between them falls
   under three quarters of the lower peak.
 - A mound is a swell if it peaks at 7 seconds or longer, and has at least 2% of the grid's energy.
   Other mounds are chop. If its strongest cells tie, the longest of their periods counts.
+
+## Limits
+- The background's margin covers the packer's rounding of a flat floor. A floor that's rougher than
+  that margin can still join a swell, and then a beach that faces away is shown some of that swell.
 
 ## What's proved
 These hold for every file and every beach. They don't promise that a command finishes.
@@ -83,6 +88,9 @@ These hold for every file and every beach. They don't promise that a command fin
   that never goes into the background, or under three quarters of that cell's energy.
 - The limits of 1%, 7 seconds and 2% are the ones above. Each mound that meets them is one whole
   swell, the rest is chop, and swells are numbered by their energy.
+- A floor that was flat before packing, with nothing under it, is all chop afterwards, so long as
+  packing moves no cell by more than half its row's scale. That the C packer keeps to that is only
+  tested.
 
 **Beaches.**
 - A beach has just the open and blocked arcs that are written after the colon on its line, or the

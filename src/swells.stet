@@ -28,7 +28,7 @@ pub spec fn owned_by(owner: Owner, owners: [Owner], energies: [Energy]) -> Int {
 
 // README.md's limits, written out again so that a slip in the code's can't move the claims' too.
 spec fn is_background(cells: [Energy], energy: Int) -> Bool {
-  (every other in cells { energy <= other }) or any other in cells { 100 * energy <= other }
+  100 * (energy - (cells.min() else 0)) <= (cells.max() else 0)
 }
 
 // The energy above the background in the mound that has this peak.
@@ -112,8 +112,14 @@ spec fn could_be_packed_as(measured: [Energy], cells: [Energy]) -> Bool {
 pub proof fn flat_floor_is_chop(measured: [Energy], floor: Energy, sea: Grid) {
   require could_be_packed_as(measured, sea.cells)
   require every energy in measured { energy >= floor }
-  claim every cell, owner in divide(sea).owners {
-    if measured[cell] == floor and sea.cells[cell] > 0 { owner is :chop }
+  claim if divide(sea) returns division {
+    every cell, owner in division.owners {
+      if measured[cell] == floor and sea.cells[cell] > 0 { owner is :chop }
+    }
+  }
+
+  prove every cell, energy in sea.cells {
+    if measured[cell] == floor { is_background(sea.cells, energy) }
   }
 }
 
@@ -151,12 +157,15 @@ pub fn Division.tally(self, energies: [Energy]) -> Tally {
 }
 
 // Cells up to this level are chop. Otherwise a floor under the whole grid would all go to one
-// swell, which would then seem to come from every direction.
+// swell, which would then seem to come from every direction. The margin over the weakest cell is
+// wider than the packer's rounding, which differs from row to row.
 fn background_level(cells: [Energy]) -> Energy {
   claim every energy in cells { (energy <= result) == is_background(cells, energy) }
 
   (some(weakest), some(strongest)) = (cells.min(), cells.max()) else panic("a grid has cells")
-  max(weakest, strongest * background_percent / 100)
+
+  // In a nearly flat sea the margin passes the strongest cell, and then every cell is background.
+  min(weakest + strongest * background_percent / 100, strongest)
 }
 
 fn swell_peaks(sea: Grid, peak_of: [Size], background: Energy) -> List<Size> {

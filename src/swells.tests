@@ -48,6 +48,20 @@ test "the background is 1% of the strongest cell, however strong that is" {
     == Tally { swells: [strongest + fringe + 1], chop: fringe }
 }
 
+test "the background reaches 1% of the strongest cell above the weakest, and no further" {
+  strongest = each(1_000, 1_099, 65_536, max_energy)
+  weakest = each(1, 20, strongest / 2)
+  fringe = weakest + strongest / 100
+  expect tally_of(["{weakest} {weakest} {weakest}", "{fringe} {strongest} {fringe + 1}"])
+    == Tally { swells: [strongest + fringe + 1], chop: 3 * weakest + fringe }
+}
+
+test "a sea that's all within the margin is chop, even at the greatest energy" {
+  weakest = max_energy - each(0, 1, 65_535, max_energy / 100)
+  expect tally_of(["{weakest} {weakest}", "{weakest} {max_energy}"])
+    == Tally { swells: [], chop: 3 * weakest + max_energy }
+}
+
 fn packed_and_unpacked(sea: Grid) -> Grid {
   header = Header { sectors: u16(sea.layout.sectors), periods: sea.layout.periods }
   file = Legacy.pack(header, [Record { time: sea.time, cells: sea.cells.map(cell => u32(cell)) }])
