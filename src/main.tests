@@ -222,3 +222,28 @@ test "with a zero in the grid and a peak of 1,000, 10 is chop and 11 isn't" with
     """
   expect_report(sea, north_and_south, stdout)
 }
+
+// 36 sectors, which are empty but for the one at 90°.
+fn easterly() -> List<u8> {
+  packed_grid(1_799_323_200, [120], ["{"0 ".repeat(9)}100{" 0".repeat(26)}"])
+}
+
+fn refusal_of(name: Str) -> CommandResult {
+  reason = "no sector reaches it: it needs one with an open middle and no blocked degree"
+  CommandResult { exit_code: 1, stderr: "swell: beaches: {name}: {reason}\n" }
+}
+
+test "the first beach that no sector reaches is named, and nothing is printed" with scenarios {
+  (beach_list, name) = each(
+    ("Harbour: blocked 180-360\n", "Harbour"),
+    ("Main: open 40-160\nKeyhole: open 91-99\nHarbour: blocked 180-360\n", "Keyhole"),
+    ("Gully: open 85-94, blocked 95-120\n", "Gully"),
+    ("Main: open 40-160\nCafé Cove: open 0-360, blocked 0-360\n", `"Café Cove"`),
+  )
+  command = each("report sea beaches", "report --summary sea beaches")
+  with_tool(() => {
+    write_file("sea", easterly())
+    write_file("beaches", beach_list)
+    expect run_command(command) == refusal_of(name)
+  })
+}
