@@ -36,6 +36,10 @@ pub spec fn reaches(beach: Beach, sectors: Sectors, sector: Int) -> Bool {
   is_open and not is_blocked(beach, sectors, sector)
 }
 
+pub spec fn is_reachable(beach: Beach, sectors: Sectors) -> Bool {
+  any sector in 0..sectors { reaches(beach, sectors, sector) }
+}
+
 fn Arc.has(self, bearing: Int) -> Bool {
   length = if @from <= @to { @to - @from } else { @to + 360 - @from }
   (bearing - @from).floor_mod(360) <= length
@@ -73,6 +77,9 @@ pub type Exposure { pub readonly beach: Beach, pub readonly layout: Layout, admi
   claim every sector, is_admitted in @admitted {
     is_admitted == reaches(@beach, @layout.sectors, sector)
   }
+
+  // Otherwise a mistake in a beach's arcs would look like a flat day.
+  claim is_reachable(@beach, @layout.sectors)
 
 pub fn Exposure.new(beach: Beach, layout: Layout) -> Exposure {
   claim result.beach == beach and result.layout == layout

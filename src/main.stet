@@ -2,7 +2,7 @@
 import cli
 import io
 import ./beach_text
-import ./beaches { Exposure }
+import ./beaches { Exposure, is_reachable }
 import ./comparison { Standings }
 import ./crosscheck { CheckedFile, Disagreement }
 import ./format { StoredGrid }
@@ -74,6 +74,11 @@ fn compare_beaches(grid_file: cli.File, beach_file: cli.File, options: ReportOpt
 
   claim before print_report(_, coast, _, _) {
     last beach_text.parse returned listed and coast.map(exposure => exposure.beach) == listed
+  }
+
+  // Every beach in a report can get energy from one of the file's sectors, even with no grids.
+  claim before print_report(grids, coast, _, _) {
+    every exposure in coast { is_reachable(exposure.beach, grids.layout.sectors) }
   }
 
   text = read_text(beach_file)
