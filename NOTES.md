@@ -9,9 +9,6 @@
 - **Which way does a flat-topped swell come from?** Its peak direction is that of one of its strongest
   cells, which may be at the top's edge: a top from 330° to 30° can be shown as 30°. The alternative
   is the top's middle. No energy depends on this.
-- **Should a beach with only blocked arcs be open everywhere else?** It gets nothing, with no warning,
-  as does one whose open arcs are too narrow to include a sector's middle. Either could be refused
-  instead.
 
 ## Rules that always hold
 1. Every cell that I'm shown is the one that the old unpacker reads. If the two readers differ
@@ -22,6 +19,7 @@
 5. A beach gets no energy from directions listed as blocked.
 6. A file that breaks the format or its checksum is refused, and never read as a different sea.
 7. A floor that was flat before packing, with nothing under it, is all chop afterwards.
+8. Every beach in a report has at least one sector that it can get energy from.
 
 ## Other rules
 - Grids are reported in the file's order, in UTC. Their times may repeat or be out of order, and each
@@ -37,6 +35,7 @@
 - Beaches that tie stay in the order that they were listed.
 - North is both 0 and 360, so `0-360` is the whole compass. One number is an arc of just that degree.
 - An open arc that's too narrow to include any sector's middle lets nothing in.
+- A damaged file, or unpackers that disagree, are reported ahead of a beach that no sector reaches.
 - A list with no beaches, or with the same name twice, is refused. Case, the kind or number of spaces
   between words, and invisible characters don't make a name different.
 - In both kinds of text file, blank lines and lines that begin with # are skipped. A line may end

@@ -48,6 +48,11 @@ Directions are whole degrees that the waves come from. An arc runs clockwise, in
 may cross north, as `320-80` does. A beach gets all of a sector's energy if the sector's middle is
 open and no part of it is blocked. Otherwise it gets none.
 
+`report` refuses a list with a beach that none of the file's sectors can reach, even with `--summary`
+or a file that has no grids. It names the first such beach, prints no results and exits with 1.
+`Harbour: blocked 180-360` is one, since it has no open arc, and with 36 sectors so is
+`Keyhole: open 91-99`. A beach whose sectors just happen to be empty is shown 0.
+
 ## Swells and chop
 - Background cells are chop. A cell is background when its energy, less that of the grid's weakest
   cell, is at most 1% of the strongest cell's, with nothing rounded. With a weakest of 20 and a
@@ -97,6 +102,8 @@ These hold for every file and every beach. They don't promise that a command fin
   list is refused. Splitting the file into lines, and that a good list is accepted, are only tested.
 - A beach gets nothing from a sector that has a blocked degree in it. It gets exactly the energy of
   its other open sectors, in each grid and over the whole file.
+- Every beach in a report has at least one of the file's sectors that it can get energy from, and no
+  beach that has one is called unreachable. The refusal's message and exit code are only tested.
 
 **The report.**
 - Each grid's table is made from that grid's own figures. Each energy is in its own row and column,

@@ -81,10 +81,15 @@ pub type Exposure { pub readonly beach: Beach, pub readonly layout: Layout, admi
   // Otherwise a mistake in a beach's arcs would look like a flat day.
   claim is_reachable(@beach, @layout.sectors)
 
+// None of a layout's sectors reaches the beach with this name.
+pub data Unreachable { name: Text }
+
 pub fn Exposure.new(beach: Beach, layout: Layout) -> Exposure {
-  claim result.beach == beach and result.layout == layout
+  claim succeeds == is_reachable(beach, layout.sectors)
+  claim if succeeds { result.beach == beach and result.layout == layout }
 
   admitted = List.filled_by(layout.sectors, sector => beach.admits(layout, sector))
+  if not admitted.has(true) { fail Unreachable { name: beach.name } }
   Exposure { beach, layout, admitted }
 }
 

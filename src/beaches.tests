@@ -2,12 +2,13 @@ import ./seas { sea_of }
 
 fn arcs(ends: [(Bearing, Bearing)]) -> List<Arc> { ends.map(((from, to)) => Arc { from, to }) }
 
-// The middles of the 30-degree sectors from which the beach gets energy.
+// The middles of the 30-degree sectors from which the beach gets energy, or none if it's refused.
 fn reaching(open: [(Bearing, Bearing)], blocked: [(Bearing, Bearing)] = []) -> List<Int> {
   sea = sea_of(12, List.filled(12, 5))
   beach = Beach { name: "Test", open: arcs(open), blocked: arcs(blocked) }
+  exposure = Exposure.new(beach, sea.layout) catch Unreachable(_) { return [] }
   var bearings = List<Int>()
-  for sector, energy in Exposure.new(beach, sea.layout).arriving(sea) {
+  for sector, energy in exposure.arriving(sea) {
     if energy > 0 { bearings.push(30 * sector) }
   }
 

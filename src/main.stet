@@ -85,7 +85,10 @@ fn compare_beaches(grid_file: cli.File, beach_file: cli.File, options: ReportOpt
   listed = beach_text.parse(text) catch e { fail failure(:invalid_input, "{beach_file}: {e}") }
   bytes = read_bytes(grid_file)
   grids = checked(grid_file, bytes)
-  coast = listed.map(beach => Exposure.new(beach, grids.layout))
+  coast = listed.map(beach => Exposure.new(beach, grids.layout)) catch e {
+    hint: LogLine = "it needs one with an open middle and no blocked degree"
+    fail failure(:invalid_input, "{beach_file}: {e.name}: no sector reaches it: {hint}")
+  }
 
   io.with_stdout(print => print_report(grids, coast, options, print))
 }

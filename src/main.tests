@@ -102,11 +102,19 @@ test "report prints each grid, and then the beaches in order" with scenarios {
 test "the whole report is what a plain model works out" (seed: u64, is_summary: Bool)
     with scenarios {
   var rng = random.new(seed)
-  survey = Survey.random(edit rng)
+  var survey = Survey.random(edit rng)
   with_tool(() => {
     write_file("sea", survey.packed())
     write_file("beaches", survey.beach_list())
-    outcome = run_command("report sea beaches{if is_summary { " --summary" } else { "" }}")
+    command = "report sea beaches{if is_summary { " --summary" } else { "" }}"
+
+    // Each beach that nothing reaches is refused in turn, until the list is good.
+    while survey.mend_unreached() is some(name) {
+      expect run_command(command) == refusal_of(name)
+      write_file("beaches", survey.beach_list())
+    }
+
+    outcome = run_command(command)
     expect outcome.exit_code == 0 and outcome.stderr == ""
     lines = outcome.stdout.replace(",", "").lines().map(line => line.words().list().join(" "))
     expect lines.filter(line => not line.is_empty()) == survey.report(is_summary)
@@ -245,5 +253,33 @@ test "the first beach that no sector reaches is named, and nothing is printed" w
     write_file("sea", easterly())
     write_file("beaches", beach_list)
     expect run_command(command) == refusal_of(name)
+  })
+}
+
+test "the file's own sectors decide whether a beach is refused, even with no grids" with scenarios {
+  with_tool(() => {
+    write_file("beaches", "Keyhole: open 91-99")
+    write_file("coarse", Legacy.pack(Header { sectors: 36, periods: [120] }, []))
+    write_file("fine", Legacy.pack(Header { sectors: 72, periods: [120] }, []))
+    expect run_command("report coarse beaches") == refusal_of("Keyhole")
+    expect run_command("report fine beaches").exit_code == 0
+  })
+}
+
+test "damage is reported before a beach that no sector reaches" with scenarios {
+  stderr = "swell: sea: it ends partway through its header or a grid\n"
+  with_tool(() => {
+    write_file("sea", sealed(sample_body + [1]))
+    write_file("beaches", "Harbour: blocked 180-360")
+    expect run_command("report sea beaches") == CommandResult { exit_code: 1, stderr }
+  })
+}
+
+test "a disagreement is reported before a beach that no sector reaches" with scenarios {
+  Legacy.next_record.answer_next(Record { time: 3600, cells: sample_cells[..11] + [5] })
+  stderr = "swell: sea: the unpackers disagree: grid 1, row 3, column 4: new 0, old 5\n"
+  with_tool(() => {
+    write_file("beaches", "Harbour: blocked 180-360")
+    expect run_command("report sea beaches") == CommandResult { exit_code: 4, stderr }
   })
 }

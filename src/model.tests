@@ -87,6 +87,17 @@ fn Place.admits(self, sectors: Int, sector: Int) -> Bool {
   @lists("open", sector * width)
 }
 
+fn Place.is_reached(self, sectors: Int) -> Bool {
+  List.filled_by(sectors, sector => @admits(sectors, sector)).has(true)
+}
+
+// Opens the first place that no sector reaches to north alone, and returns its name.
+pub fn Survey.mend_unreached(edit self) -> Text? {
+  at = try @places.find_where(place => not place.is_reached(@layout.sectors))
+  @places[at].clauses = [Clause { kind: "open", from: 0, length: 0 }]
+  @places[at].name
+}
+
 // What the place gets from each swell, and last from the chop.
 fn Place.energies(self, sea: Grid) -> List<Int> {
   division = swells.divide(sea)

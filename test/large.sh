@@ -2,7 +2,8 @@
 # Runs a year of hourly grids, and the largest grids that the format holds, through each command.
 set -eu
 
-printf 'Open: open 0-360\nShut: open 0-360, blocked 0-360\n' > beaches
+printf 'Open: open 0-360\nSlit: open 0-360, blocked 16-4\n' > beaches
+printf 'Open: open 0-360\nShut: open 0-360, blocked 0-360\n' > mistaken
 
 # Writes sea.txt with $1 grids of $2 sectors by $3 rows. $4 is the energy in grid g, row r, sector s.
 make_sea() {
@@ -21,6 +22,15 @@ make_sea() {
 # The swell plus the chop on one line of the summary.
 reported() { tr -d , < report | awk -v name="$1" '$1 == name { printf "%.0f", $2 + $5 }'; }
 
+# The energy in sea.txt's sectors whose middles are from $1 to $2 degrees.
+energy_from() {
+  awk -v from="$1" -v to="$2" '
+    /^[0-9]/ {
+      for (s = 0; s < NF; s++) if (s * 360 / NF >= from && s * 360 / NF <= to) sum += $(s + 1)
+    }
+    END { printf "%.0f", sum }' sea.txt
+}
+
 # Expects $1 swells in all. The energies have to be ones that pack without rounding.
 check_sea() {
   "$PROGRAM" pack sea.txt > sea.swg
@@ -29,11 +39,17 @@ check_sea() {
 
   "$PROGRAM" report --summary sea.swg beaches > report
   cat report
-  total=$(awk '/^[0-9]/ { for (i = 1; i <= NF; i++) sum += $i } END { printf "%.0f", sum }' sea.txt)
+  total=$(energy_from 0 360)
   [ "$(reported Offshore)" = "$total" ]
   [ "$(reported Open)" = "$total" ]
-  [ "$(reported Shut)" = 0 ]
+  [ "$(reported Slit)" = "$(energy_from 5 15)" ]
   [ "$(tr -d , < report | awk '$1 == "Offshore" { print $4 }')" = "$1" ]
+
+  code=0
+  "$PROGRAM" report sea.swg mistaken > out 2> err || code=$?
+  [ "$code" = 1 ]
+  [ ! -s out ]
+  grep -q 'Shut: no sector reaches it' err
 }
 
 # One swell that swings around the compass.
