@@ -1,14 +1,7 @@
 # Notes
 
 ## Open questions
-- **What if only part of a grid's sector is blocked?** A grid can't say where in a sector its energy
-  came from. So one blocked degree, even on the sector's edge, shuts the whole sector. This can
-  understate a beach, but never gives it energy from a blocked direction.
-- **What is a separate swell, and what is chop?** The spec gives no thresholds. The ones in README.md
-  are our choice, and haven't been tried on a real buoy's records.
-- **Which way does a flat-topped swell come from?** Its peak direction is that of one of its strongest
-  cells, which may be at the top's edge: a top from 330° to 30° can be shown as 30°. The alternative
-  is the top's middle. No energy depends on this.
+None.
 
 ## Rules that always hold
 1. Every cell that I'm shown is the one that the old unpacker reads. If the two readers differ

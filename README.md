@@ -58,13 +58,23 @@ or a file that has no grids. It names the first such beach, prints no results an
   cell, is at most 1% of the strongest cell's, with nothing rounded. With a weakest of 20 and a
   strongest of 1,000, a cell of 30 is background and one of 31 isn't.
 - Every other cell goes uphill to a peak. Two peaks are one mound unless the pass between them falls
-  under three quarters of the lower peak.
+  into the background, or under three quarters of the lower peak.
 - A mound is a swell if it peaks at 7 seconds or longer, and has at least 2% of the grid's energy.
   Other mounds are chop. If its strongest cells tie, the longest of their periods counts.
 
 ## Limits
 - The background's margin covers the packer's rounding of a flat floor. A floor that's rougher than
   that margin can still join a swell, and then a beach that faces away is shown some of that swell.
+- The limits of 7 seconds, 2%, 1% and three quarters are fixed. So a small swell beside a much larger
+  one can count as chop, in part or whole. In an otherwise empty grid with a cell of 10,000, a swell
+  of `90 300 90` keeps only its 300, and one of `90 150 90` is all chop.
+- A blocked degree shuts its whole sector, even on the very edge, since a grid can't say where in a
+  sector its energy came from. This can understate a beach. With 36 sectors, `blocked 95-120` shuts
+  the sector at 90°, and `blocked 96-120` doesn't.
+- A flat-topped swell's direction is that of one of its strongest cells, which may be at the top's
+  edge: a top from 330° to 30° can be shown as 30°. No energy depends on this.
+- The packed format rounds the cells of any row with one over 255. Its checksum is a CRC-32, which
+  guards against accidents, but not against a file that's changed on purpose.
 
 ## What's proved
 These hold for every file and every beach. They don't promise that a command finishes.

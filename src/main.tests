@@ -283,3 +283,31 @@ test "a disagreement is reported before a beach that no sector reaches" with sce
     expect run_command("report sea beaches") == CommandResult { exit_code: 4, stderr }
   })
 }
+
+test "a blocked degree on a sector's edge shuts it, and empty sectors give 0" with scenarios {
+  beach_list = """
+    Edge: open 40-160, blocked 95-120
+    Clear: open 40-160, blocked 96-120
+    Slot: open 90-99
+
+    """
+  stdout = """
+    2027-01-07T12:00:00Z  Swell 1  Chop  Total
+    Peak direction          90° E
+    Peak period            12.0 s
+    Offshore                  100     0    100
+      Edge                      0     0      0
+      Clear                   100     0    100
+      Slot                    100     0    100
+
+    All grids  Swell  Share  Swells arriving  Chop
+    Offshore     100   100%                1     0
+      Clear      100   100%                1     0
+      Slot       100   100%                1     0
+      Edge         0     0%                0     0
+
+    The old unpacker agrees on every cell: 36 in 1 grid.
+
+    """
+  expect_report(easterly(), beach_list, stdout)
+}

@@ -36,6 +36,12 @@ test "a mound with under 2% of the energy is chop" {
   expect tally_of(["0 0 0 0", "99 0 2 0"]) == Tally { swells: [99], chop: 2 }
 }
 
+test "a small swell beside a much larger one is chop, in part or whole" {
+  expect tally_of(["0 0 0 0 0 0", "10000 0 90 300 90 0"])
+    == Tally { swells: [10_000, 300], chop: 180 }
+  expect tally_of(["0 0 0 0 0 0", "10000 0 90 150 90 0"]) == Tally { swells: [10_000], chop: 330 }
+}
+
 test "a faint fringe, and a floor under the whole grid, are chop" {
   expect tally_of(["0 0 0 0", "2 200 3 0"]) == Tally { swells: [203], chop: 2 }
   expect tally_of(["5 5 5 5", "5 50 6 5"]) == Tally { swells: [56], chop: 30 }
