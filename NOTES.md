@@ -23,7 +23,7 @@ None.
   longest, and clockwise from north within each.
 - A ripple in the valley between two swells joins just one of them. A flat valley floor isn't split
   down its middle, so nearly all of it may go to one.
- is of the offshore swell energy, rounded down. It's `<1%` for a trace, and `-` if
+- A beach's share is of the offshore swell energy, rounded down. It's `<1%` for a trace, and `-` if
   there's no swell. Beaches don't compete for energy, so their shares can add up to more than 100%.
 - Beaches that tie stay in the order that they were listed.
 - North is both 0 and 360, so `0-360` is the whole compass. One number is an arc of just that degree.
