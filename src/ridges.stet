@@ -55,6 +55,7 @@ proof fn join_keeps_ridges(
     prove earlier.has_way_up(sea, background, level, at)
     (was, now) = (earlier.peak_of(at), later.peak_of(at))
     if was != now {
+      // The ridge between the peaks is high enough for both of the cell's ways up.
       ridge_holds_lower(sea, pass, foot_of(energy, background), was, now)
       ridge_holds_lower(sea, pass, min(energy, level), was, now)
     }
