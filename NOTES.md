@@ -13,12 +13,19 @@ None.
 6. A file that breaks the format or its checksum is refused, and never read as a different sea.
 7. A floor that was flat before packing, with nothing under it, is all chop afterwards.
 8. Every beach in a report has at least one sector that it can get energy from.
+9. Every swell is in exactly one event, so `events` gives the same Swell as `report`, offshore and at
+   each beach, whatever the options.
+10. The order of a file's grids changes nothing that `events` prints.
 
 ## Other rules
-- Grids are reported in the file's order, in UTC. Their times may repeat or be out of order, and each
-  grid counts equally in the totals.
-- Swells are numbered by energy within each grid, and aren't followed from one grid to the next. So
-  "Swells arriving" counts a swell once for each grid in which any of it arrives.
+- Times are in UTC, and each grid counts equally in the totals. `report` keeps the file's order, where
+  times may repeat or go back. `events` takes the grids in order of time.
+- `events` refuses two grids with the same time, even if they're calm or alike. Whatever `report`
+  refuses is reported ahead of that.
+- Swells are numbered by energy within each grid. `report` doesn't follow them from one grid to the
+  next, so its "Swells arriving" counts a swell once for each grid in which any of it arrives.
+- In `events`, the gap is measured to the second, and the sectors on either side of north are
+  neighbours.
 - Swells with equal energy are numbered by their first cells, going from the shortest period to the
   longest, and clockwise from north within each.
 - A ripple in the valley between two swells joins just one of them. A flat valley floor isn't split
