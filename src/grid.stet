@@ -20,7 +20,8 @@ pub data Layout { sectors: Sectors, periods: Periods }
 pub data Grid { layout: Layout, time: u32, cells: List<Energy> }
   where cells.size == layout.periods.size * layout.sectors
 
-pub fn Grid.timestamp(self) -> Timestamp { Timestamp.of(Moment.from_seconds(@time)) }
+pub fn timestamp_of(seconds: u32) -> Timestamp { Timestamp.of(Moment.from_seconds(seconds)) }
+pub fn Grid.timestamp(self) -> Timestamp { timestamp_of(@time) }
 
 // The middle of a sector, in degrees clockwise from north.
 pub fn Layout.bearing(self, sector: Size) -> Int { sector * (360 / @sectors) }

@@ -2,11 +2,11 @@
 import cli
 import io
 import ./beach_text
-import ./beaches { Exposure, is_reachable }
+import ./beaches { Beach, Exposure, is_reachable }
 import ./comparison { Standings }
 import ./crosscheck { CheckedFile, Disagreement }
 import ./format { StoredGrid }
-import ./grid { Grid }
+import ./grid { Grid, Layout }
 import ./grid_text
 import ./legacy { Header, Legacy, Record }
 import ./packed { Damage }
@@ -53,6 +53,18 @@ fn checked(file: cli.File, bytes: [u8]) -> CheckedFile {
   }
 }
 
+fn read_beaches(file: cli.File) -> List<Beach> {
+  text = read_text(file)
+  beach_text.parse(text) catch e { fail failure(:invalid_input, "{file}: {e}") }
+}
+
+fn exposed(beach_file: cli.File, listed: [Beach], layout: Layout) -> List<Exposure> {
+  listed.map(beach => Exposure.new(beach, layout)) catch e {
+    hint: LogLine = "it needs one with an open middle and no blocked degree"
+    fail failure(:invalid_input, "{beach_file}: {e.name}: no sector reaches it: {hint}")
+  }
+}
+
 // This is the grid that the old unpacker read at this place in the file, cell for cell.
 spec fn was_compared(index: Int, sea: Grid) -> Bool {
   crosscheck.old_unpacker_gave(index, StoredGrid { time: sea.time, cells: sea.cells })
@@ -81,15 +93,10 @@ fn compare_beaches(grid_file: cli.File, beach_file: cli.File, options: ReportOpt
     every exposure in coast { is_reachable(exposure.beach, grids.layout.sectors) }
   }
 
-  text = read_text(beach_file)
-  listed = beach_text.parse(text) catch e { fail failure(:invalid_input, "{beach_file}: {e}") }
+  listed = read_beaches(beach_file)
   bytes = read_bytes(grid_file)
   grids = checked(grid_file, bytes)
-  coast = listed.map(beach => Exposure.new(beach, grids.layout)) catch e {
-    hint: LogLine = "it needs one with an open middle and no blocked degree"
-    fail failure(:invalid_input, "{beach_file}: {e.name}: no sector reaches it: {hint}")
-  }
-
+  coast = exposed(beach_file, listed, grids.layout)
   io.with_stdout(print => print_report(grids, coast, options, print))
 }
 

@@ -87,7 +87,7 @@ pub fn check_line(grid_count: Int, cell_count: Int) -> Text {
   "The old unpacker agrees on every cell: {cell_count.with_commas()} in {grids}.\n"
 }
 
-fn direction_of(layout: Layout, cell: Size) -> Text {
+pub fn direction_of(layout: Layout, cell: Size) -> Text {
   claim result.bytes.starts_with(
     signed_decimal(cell % layout.sectors * 360 / layout.sectors) + "° ".bytes
   )
@@ -123,9 +123,9 @@ fn share(part: Int, whole: Int) -> Text {
 
 expect [0, 1, 500, 999, 1000].map(part => share(part, 1000)) == ["0%", "<1%", "50%", "99%", "100%"]
 
-fn row(take label: Text, cells: [Text]) -> List<Text> { [label] + cells }
+pub fn row(take label: Text, cells: [Text]) -> List<Text> { [label] + cells }
 
-fn aligned(rows: [List<Text>]) -> Text {
+pub fn aligned(rows: [List<Text>]) -> Text {
   alignments = List.filled_by(rows[0].size, column => if column == 0 { Align.left } else { :right })
   unicode.format_table(rows, alignments) + "\n"
 }
