@@ -1,3 +1,5 @@
+import ./seas { cell_at }
+
 const hour = 3600
 
 // Sectors of 10°, and rows that are close enough for 2.0 s to be more than one row.
@@ -13,8 +15,7 @@ fn followed(
   timeline = grids.map(((time, swells)) => Sighting {
     time,
     swells: swells.map(((bearing, tenths, offshore)) => {
-      row = layout.periods.find(tenths) else panic("the layout has this period")
-      Swell { peak: row * layout.sectors + bearing * layout.sectors / 360, offshore, beaches: [] }
+      Swell { peak: cell_at(layout, bearing, tenths), offshore, beaches: [] }
     }),
   })
 

@@ -5,16 +5,21 @@ import ./beach_text
 import ./beaches { Beach, Exposure, is_reachable }
 import ./comparison { Standings }
 import ./crosscheck { CheckedFile, Disagreement }
+import ./event_tables
+import ./events { Event, GapHours }
 import ./format { StoredGrid }
-import ./grid { Grid, Layout }
+import ./grid { Grid, Layout, timestamp_of }
 import ./grid_text
 import ./legacy { Header, Legacy, Record }
 import ./packed { Damage }
+import ./passages { Least }
 import ./report
+import ./timeline { Sighting }
 
 // Reads a surf club's packed wave records.
 type Command =
   | report(grids: cli.File, beaches: cli.File, ReportOptions)  // compare the beaches
+  | events(grids: cli.File, beaches: cli.File, EventOptions)   // follow each swell until it fades
   | unpack(grids: cli.File)                                    // print packed grids as text
   | pack(text: cli.File)                                       // print text grids, packed
 
@@ -22,8 +27,14 @@ data ReportOptions {
   summary: Bool,  // leave out the table for each grid
 }
 
+data EventOptions {
+  least: Least = 1,   // the least energy that counts as arriving
+  gap: GapHours = 6,  // the most hours that a swell can go unseen
+}
+
 Command is cli.Cli
 ReportOptions is cli.Cli
+EventOptions is cli.Cli { least as "--least ENERGY", gap as "--gap HOURS" }
 
 table Problem        | exit_code: u8 {
   invalid_input      | 1
@@ -155,6 +166,45 @@ fn print_report(
   print(report.check_line(grids.grid_count, grids.cell_count()))
 }
 
+fn follow_swells(grid_file: cli.File, beach_file: cli.File, options: EventOptions) {
+  listed = read_beaches(beach_file)
+  bytes = read_bytes(grid_file)
+  grids = checked(grid_file, bytes)
+  coast = exposed(beach_file, listed, grids.layout)
+  sightings = timeline.in_time_order(sightings_in(grids, coast)) catch e {
+    fail failure(:invalid_input, "{grid_file}: two grids have the time {timestamp_of(e.time)}")
+  }
+
+  all_events = events.follow(grids.layout, sightings, options.gap)
+  io.with_stdout(print => print_events(grids, listed, all_events, options.least, print))
+}
+
+fn sightings_in(grids: CheckedFile, coast: [Exposure]) -> List<Sighting> {
+  var sightings = List<Sighting>()
+  for sea in grids.each_grid() {
+    sightings.push(Sighting.new(sea.time, comparison.conditions(sea, coast)))
+  }
+
+  sightings
+}
+
+fn print_events(
+  grids: CheckedFile,
+  listed: [Beach],
+  all_events: [Event],
+  least: Least,
+  print: fn([u8]) fails io.Error,
+) {
+  for at, event in all_events {
+    if event_tables.event_table(at + 1, event, grids.layout, listed, least) is some(text) {
+      print(text)
+    }
+  }
+
+  print(event_tables.closing_table(all_events, listed, least))
+  print(report.check_line(grids.grid_count, grids.cell_count()))
+}
+
 fn unpack(file: cli.File) {
   claim before io.with_stdout(_) { crosscheck.check returned _ }
 
@@ -197,10 +247,11 @@ fn pack(file: cli.File) {
 fn run(command: Command) {
   // Otherwise a command could print before its check, and still keep its claim on `with_stdout`.
   claim never uses Console except [io.with_stdout]
-  claim never uses io.with_stdout except [compare_beaches, unpack, pack]
+  claim never uses io.with_stdout except [compare_beaches, follow_swells, unpack, pack]
 
   match command {
     :report(grids, beach_file, options) => compare_beaches(grids, beach_file, options)
+    :events(grids, beach_file, options) => follow_swells(grids, beach_file, options)
     :unpack(grids) => unpack(grids)
     :pack(text) => pack(text)
   }

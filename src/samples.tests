@@ -1,11 +1,36 @@
 // Packed files that are written by hand from FORMAT.md, for testing both unpackers.
 import crc
+import ./grid { Grid, Layout }
 
 // Puts the magic number before `body`, and the right checksum after it.
 pub fn sealed(body: [u8]) -> List<u8> {
   var file = concat(["SWG1", body])
   file.put_le32(crc.crc32(0, file))
   file
+}
+
+// Unlike the old packer, this gives each row a scale that divides its cells, so none is rounded.
+pub fn packed_exactly(layout: Layout, grids: [Grid]) -> List<u8> {
+  var body = List<u8>()
+  body.put_le16(u16(layout.sectors))
+  body.push(u8(layout.periods.size))
+  for period in layout.periods { body.put_le16(period) }
+
+  for sea in grids {
+    body.put_le32(sea.time)
+    for row in sea.cells.chunks(layout.sectors) {
+      var scale = 0
+      for energy in row { scale = scale.gcd(energy) }
+      body.put_le16(u16(scale))
+      if scale == 0 { continue }
+      for energy in row {
+        body.push(u8(energy / scale))
+        if energy == 0 { body.push(1) }
+      }
+    }
+  }
+
+  sealed(body)
 }
 
 pub const sample_body: List<u8> = [

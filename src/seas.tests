@@ -19,6 +19,12 @@ pub fn drawn(rows: [Str]) -> Grid {
   sea_of(cells.size / rows.size, cells)
 }
 
+// The cell at this bearing, in the row for this many tenths of a second.
+pub fn cell_at(layout: Layout, bearing: Int, tenths: u16) -> Size {
+  row = layout.periods.find(tenths) else panic("the layout has this period")
+  row * layout.sectors + bearing * layout.sectors / 360
+}
+
 // A sea of any shape, from faint and full of ties to as strong as the format allows.
 pub fn random_sea(edit rng: Rng) -> Grid {
   sectors = rng.choice([1, 2, 3, 5, 8, 12, 24]) else panic("there's a choice")

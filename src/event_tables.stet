@@ -1,0 +1,75 @@
+// The tables that `events` prints.
+import ./beaches { Beach }
+import ./events { Event }
+import ./grid { Layout, timestamp_of }
+import ./passages { Account, Least, Passage }
+import ./report { aligned, direction_of, row }
+
+// Returns none if the event never has `least` offshore.
+pub fn event_table(
+  number: Int,
+  event: Event,
+  layout: Layout,
+  listed: [Beach],
+  least: Least,
+) -> Text? {
+  aligned(try event_rows(number, event, layout, listed, least))
+}
+
+fn event_rows(
+  number: Int,
+  event: Event,
+  layout: Layout,
+  listed: [Beach],
+  least: Least,
+) -> List<List<Text>>? {
+  offshore = try passages.passage(event, :offshore, least)
+  peak = passages.peak_sighting(event, :offshore).swells[0].peak
+  heading = "Event {number}: {direction_of(layout, peak)}, {layout.period_of(peak)} s"
+  var rows: List<List<Text>> = [
+    row(heading, ["First", "Peak", "Last", "At peak", "Total"]),
+    passage_row("Offshore", offshore),
+  ]
+
+  for reached in passages.beaches_reached(event, listed.size, least) {
+    rows.push(passage_row("  {listed[reached.beach].name}", reached.passage))
+  }
+
+  rows
+}
+
+fn passage_row(label: Str, passage: Passage) -> List<Text> {
+  row(label, [
+    "{timestamp_of(passage.first)}",
+    "{timestamp_of(passage.peak)}",
+    "{timestamp_of(passage.last)}",
+    passage.at_peak.with_commas(),
+    passage.total.with_commas(),
+  ])
+}
+
+pub fn closing_table(all_events: [Event], listed: [Beach], least: Least) -> Text {
+  aligned(closing_rows(all_events, listed, least))
+}
+
+fn closing_rows(all_events: [Event], listed: [Beach], least: Least) -> List<List<Text>> {
+  var rows: List<List<Text>> = [
+    row("All events", ["Events", "Shown", "Left out", "Swell"]),
+    account_row("Offshore", passages.account(all_events, :offshore, least)),
+  ]
+
+  for ranked in passages.ranked_accounts(all_events, listed.size, least) {
+    rows.push(account_row("  {listed[ranked.beach].name}", ranked.account))
+  }
+
+  rows
+}
+
+fn account_row(label: Str, account: Account) -> List<Text> {
+  row(label, [
+    account.event_count.with_commas(),
+    account.shown.with_commas(),
+    account.left_out.with_commas(),
+    account.swell().with_commas(),
+  ])
+}
