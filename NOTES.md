@@ -26,6 +26,8 @@ None.
   next, so its "Swells arriving" counts a swell once for each grid in which any of it arrives.
 - In `events`, the gap is measured to the second, and the sectors on either side of north are
   neighbours.
+- `--least` is a 64-bit number, so one above 9,223,372,036,854,775,807 exits with 2. If an option is
+  given twice, only the last is read.
 - Swells with equal energy are numbered by their first cells, going from the shortest period to the
   longest, and clockwise from north within each.
 - A ripple in the valley between two swells joins just one of them. A flat valley floor isn't split

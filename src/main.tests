@@ -31,7 +31,7 @@ test "unpack prints every cell" with scenarios {
 
 test "nothing is printed if the unpackers disagree" with scenarios {
   Legacy.next_record.answer_next(Record { time: 3600, cells: sample_cells[..11] + [5] })
-  command = each("unpack sea", "report sea beaches")
+  command = each("unpack sea", "report sea beaches", "events sea beaches")
   stderr = "swell: sea: the unpackers disagree: grid 1, row 3, column 4: new 0, old 5\n"
   with_tool(() => {
     expect run_command(command) == CommandResult { exit_code: 4, stderr }
@@ -41,7 +41,8 @@ test "nothing is printed if the unpackers disagree" with scenarios {
 test "nothing is printed if the unpackers only disagree about a later grid" with scenarios {
   Legacy.next_record.answer_next(Record { time: 3600, cells: sample_cells })
   Legacy.next_record.answer_next(Record { time: 3600, cells: sample_cells[..11] + [5] })
-  command = each("unpack sea", "report sea beaches", "report --summary sea beaches")
+  command =
+    each("unpack sea", "report sea beaches", "report --summary sea beaches", "events sea beaches")
   stderr = "swell: sea: the unpackers disagree: grid 2, row 3, column 4: new 0, old 5\n"
   with_tool(() => {
     write_file("sea", sealed(sample_body + sample_grid))
@@ -50,7 +51,7 @@ test "nothing is printed if the unpackers only disagree about a later grid" with
 }
 
 test "nothing is printed if a later grid is damaged" with scenarios {
-  command = each("unpack sea", "report sea beaches")
+  command = each("unpack sea", "report sea beaches", "events sea beaches")
   stderr = "swell: sea: it ends partway through its header or a grid\n"
   with_tool(() => {
     write_file("sea", sealed(sample_body + [1]))
@@ -547,4 +548,54 @@ test "a file with no swells has just the closing table" with scenarios {
 
     """
   expect_events("", sea, three_beaches, CommandResult { stdout })
+}
+
+test "a file with no grids has just the closing table" with scenarios {
+  stdout = """
+    All events  Events  Shown  Left out  Swell
+    Offshore         0      0         0      0
+      North          0      0         0      0
+      South          0      0         0      0
+
+    The old unpacker agrees on every cell: 0 in 0 grids.
+
+    """
+  sea = packed_cells(Layout { sectors: 4, periods: [120] }, [])
+  expect_events("", sea, north_and_south, CommandResult { stdout })
+}
+
+test "calm grids with the same time are refused too" with scenarios {
+  calm = ("2106-02-07T06:28:15Z", List<(Int, u16, Energy)>())
+  sea = packed_cells(Layout { sectors: 4, periods: [120] }, [calm, calm])
+  stderr = "swell: sea: two grids have the time 2106-02-07T06:28:15Z\n"
+  expect_events("", sea, north_and_south, CommandResult { exit_code: 1, stderr })
+}
+
+test "events refuses what report does, in the same way, ahead of a repeated time" with scenarios {
+  grid_file = each("missing", "damaged", "repeated")
+  beach_file = each("absent", "mistaken", "unreached", "beaches")
+  if grid_file == "repeated" and beach_file == "beaches" { return }
+  with_tool(() => {
+    write_file("repeated", sealed(sample_body + sample_grid))
+    write_file("damaged", sealed(sample_body + sample_grid + [1]))
+    write_file("mistaken", "Cove: open 0-90\nCove: blocked 10")
+    write_file("unreached", "Harbour: blocked 180-360")
+    refusal = run_command("report {grid_file} {beach_file}")
+    expect refusal.exit_code != 0 and refusal.stdout == ""
+    expect run_command("events {grid_file} {beach_file}") == refusal
+  })
+}
+
+test "the options take whole numbers from 1, and --gap at most 240" with scenarios {
+  with_tool(() => {
+    for option in ["--least 1", "--least 9223372036854775807", "--gap 1", "--gap 240"] {
+      expect run_command("events sea beaches {option}").exit_code == 0
+    }
+
+    wrong = ["0", "-1", "1.5", "6h", ""].flat_map(value => ["--least {value}", "--gap {value}"])
+    for option in wrong + ["--gap 241", "--summary"] {
+      outcome = run_command("events sea beaches {option}")
+      expect outcome.exit_code == 2 and outcome.stdout == ""
+    }
+  })
 }

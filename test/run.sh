@@ -56,4 +56,5 @@ if [ -w /dev/full ]; then
   expect_text err 'output was lost'
   expect_exit 3 sh -c '"$PROGRAM" unpack sea.swg > /dev/full'
   expect_exit 3 sh -c '"$PROGRAM" report buoy.swg "$0" > /dev/full' "$project/examples/beaches.txt"
+  expect_exit 3 sh -c '"$PROGRAM" events buoy.swg "$0" > /dev/full' "$project/examples/beaches.txt"
 fi
