@@ -2,6 +2,7 @@
 import random
 import time
 import server/scenarios { CommandResult, run_command, write_file }
+import ./event_model { Season }
 import ./grid { Energy }
 import ./model { Survey }
 import ./samples { packed_exactly, sample_body, sample_cells, sample_grid, sealed }
@@ -102,6 +103,11 @@ test "report prints each grid, and then the beaches in order" with scenarios {
   })
 }
 
+fn plain_lines(output: Str) -> List<Text> {
+  lines = output.replace(",", "").lines().map(line => line.words().list().join(" "))
+  lines.filter(line => not line.is_empty())
+}
+
 test "the whole report is what a plain model works out" (seed: u64, is_summary: Bool)
     with scenarios {
   var rng = random.new(seed)
@@ -119,8 +125,7 @@ test "the whole report is what a plain model works out" (seed: u64, is_summary: 
 
     outcome = run_command(command)
     expect outcome.exit_code == 0 and outcome.stderr == ""
-    lines = outcome.stdout.replace(",", "").lines().map(line => line.words().list().join(" "))
-    expect lines.filter(line => not line.is_empty()) == survey.report(is_summary)
+    expect plain_lines(outcome.stdout) == survey.report(is_summary)
   })
 }
 
@@ -597,5 +602,37 @@ test "the options take whole numbers from 1, and --gap at most 240" with scenari
       outcome = run_command("events sea beaches {option}")
       expect outcome.exit_code == 2 and outcome.stdout == ""
     }
+  })
+}
+
+// The name and one figure from each row of the closing table, whose heading begins with "All".
+fn closing_column(output: Str, column: Size) -> List<Text> {
+  lines = plain_lines(output)
+  heading = lines.find_where(line => line.starts_with("All ")) else panic("it's always printed")
+  lines[heading + 1..lines.size - 1].map(line => {
+    words = line.words().list()
+    "{words[0]} {words[column]}"
+  })
+}
+
+test "events is what a plain model works out, in any order of grids, with report's Swell" (
+  seed: u64,
+) with scenarios {
+  var rng = random.new(seed)
+  var season = Season.random(edit rng)
+  command = "events sea beaches --least {season.least} --gap {season.gap}"
+  with_tool(() => {
+    write_file("sea", packed_exactly(season.layout, season.grids))
+    write_file("beaches", season.beach_list())
+    outcome = run_command(command)
+    expect outcome.exit_code == 0 and outcome.stderr == ""
+    expect plain_lines(outcome.stdout) == season.events()
+
+    reported = run_command("report sea beaches --summary")
+    expect closing_column(outcome.stdout, 4) == closing_column(reported.stdout, 1)
+
+    rng.shuffle(edit season.grids)
+    write_file("sea", packed_exactly(season.layout, season.grids))
+    expect run_command(command) == outcome
   })
 }

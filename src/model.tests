@@ -6,11 +6,16 @@ import ./grid { Energy, Grid, Layout }
 import ./samples { sealed }
 import ./swells { Owner }
 
-data Clause { kind: Text, from: Int, length: Int }
-data Place { name: Text, clauses: List<Clause> }
+pub data Clause { kind: Text, from: Int, length: Int }
+pub data Place { name: Text, clauses: List<Clause> }
 pub data Survey { layout: Layout, grids: List<Grid>, body: List<u8>, places: List<Place> }
 
-fn pick(edit rng: Rng, choices: [Int]) -> Int { choices[rng.below(choices.size)] }
+pub const offshore = Place {
+  name: "Offshore",
+  clauses: [Clause { kind: "open", from: 0, length: 359 }],
+}
+
+pub fn pick(edit rng: Rng, choices: [Int]) -> Int { choices[rng.below(choices.size)] }
 
 // Makes up some grids and beaches. It packs the grids itself, so that no cell is rounded.
 pub fn Survey.random(edit rng: Rng) -> Survey {
@@ -33,12 +38,14 @@ pub fn Survey.random(edit rng: Rng) -> Survey {
     grids.push(Grid { layout, time: seconds, cells })
   }
 
-  places = List.filled_by(1 + rng.below(4), number => Place {
+  Survey { layout, grids, body, places: random_places(edit rng) }
+}
+
+pub fn random_places(edit rng: Rng) -> List<Place> {
+  List.filled_by(1 + rng.below(4), number => Place {
     name: "Beach{9 - number}",
     clauses: List.filled_by(1 + rng.below(4), _ => random_clause(edit rng)),
   })
-
-  Survey { layout, grids, body, places }
 }
 
 fn random_row(edit rng: Rng, sectors: Int, scale: Int, edit body: List<u8>) -> List<Energy> {
@@ -65,8 +72,10 @@ fn random_clause(edit rng: Rng) -> Clause {
 
 pub fn Survey.packed(self) -> List<u8> { sealed(@body) }
 
-pub fn Survey.beach_list(self) -> Text {
-  @places
+pub fn Survey.beach_list(self) -> Text { listing(@places) }
+
+pub fn listing(places: [Place]) -> Text {
+  places
     .map(place => {
       arcs = place.clauses.map(arc => "{arc.kind} {arc.from}-{(arc.from + arc.length) % 360}")
       "{place.name}: {arcs.join(", ")}\n"
@@ -87,7 +96,7 @@ fn Place.admits(self, sectors: Int, sector: Int) -> Bool {
   @lists("open", sector * width)
 }
 
-fn Place.is_reached(self, sectors: Int) -> Bool {
+pub fn Place.is_reached(self, sectors: Int) -> Bool {
   List.filled_by(sectors, sector => @admits(sectors, sector)).has(true)
 }
 
@@ -99,7 +108,7 @@ pub fn Survey.mend_unreached(edit self) -> Text? {
 }
 
 // What the place gets from each swell, and last from the chop.
-fn Place.energies(self, sea: Grid) -> List<Int> {
+pub fn Place.energies(self, sea: Grid) -> List<Int> {
   division = swells.divide(sea)
   owners = List.filled_by(division.peaks.size, swell => Owner.swell(swell)) + [Owner.chop]
   owners.map(owner => {
@@ -115,7 +124,6 @@ fn Place.energies(self, sea: Grid) -> List<Int> {
 
 // The report's lines, with no blank ones, no commas and one space between words.
 pub fn Survey.report(self, is_summary: Bool) -> List<Text> {
-  offshore = Place { name: "Offshore", clauses: [Clause { kind: "open", from: 0, length: 359 }] }
   var lines = List<Text>()
   for sea in @grids {
     if not is_summary { lines += grid_lines(sea, [offshore] + @places) }
@@ -131,9 +139,13 @@ pub fn Survey.report(self, is_summary: Bool) -> List<Text> {
     )
   }
 
-  cells = @grids.sum(sea => sea.cells.size)
-  noun = if @grids.size == 1 { "grid" } else { "grids" }
-  lines + ["The old unpacker agrees on every cell: {cells} in {@grids.size} {noun}."]
+  lines + [last_line(@grids)]
+}
+
+pub fn last_line(grids: [Grid]) -> Text {
+  cells = grids.sum(sea => sea.cells.size)
+  noun = if grids.size == 1 { "grid" } else { "grids" }
+  "The old unpacker agrees on every cell: {cells} in {grids.size} {noun}."
 }
 
 fn Survey.swells_at(self, place: Place) -> List<Int> {
@@ -147,17 +159,27 @@ fn share(part: Int, whole: Int) -> Text {
   if whole == 0 { "-" } else if 0 < 100 * part < whole { "<1%" } else { "{100 * part / whole}%" }
 }
 
-fn grid_lines(sea: Grid, places: [Place]) -> List<Text> {
+pub fn time_text(seconds: Int) -> Text {
+  time.format(Moment.from_seconds(seconds)).replace(".000", "")
+}
+
+pub fn period_text(tenths: Int) -> Text { "{tenths / 10}.{tenths % 10} s" }
+
+pub fn direction_text(bearing: Int) -> Text {
   points = "N NNE NE ENE E ESE SE SSE S SSW SW WSW W WNW NW NNW N".words().list()
-  var heading = time.format(Moment.from_seconds(sea.time)).replace(".000", "")
+  "{bearing}° {points[(4 * bearing + 45) / 90]}"
+}
+
+fn grid_lines(sea: Grid, places: [Place]) -> List<Text> {
+  var heading = time_text(sea.time)
   var directions = "Peak direction", periods = "Peak period"
   peaks = swells.divide(sea).peaks
   for swell, peak in peaks {
     bearing = peak % sea.layout.sectors * 360 / sea.layout.sectors
     tenths = sea.layout.periods[peak / sea.layout.sectors]
     heading.add(" Swell {swell + 1}")
-    directions.add(" {bearing}° {points[(4 * bearing + 45) / 90]}")
-    periods.add(" {tenths / 10}.{tenths % 10} s")
+    directions.add(" {direction_text(bearing)}")
+    periods.add(" {period_text(tenths)}")
   }
 
   var lines: List<Text> = ["{heading} Chop Total"]
