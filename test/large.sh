@@ -31,6 +31,27 @@ energy_from() {
     END { printf "%.0f", sum }' sea.txt
 }
 
+# The same grids an hour apart, latest first, since `events` refuses a repeated time. To keep the
+# dates simple, each month has 28 days.
+hourly() {
+  awk -v hour="$(grep -c '^grid' sea.txt)" '
+    /^grid/ {
+      day = int(--hour / 24)
+      $2 = sprintf("%d-%02d-%02dT%02d:00:00Z", 2027 + day / 336, day / 28 % 12 + 1, day % 28 + 1, hour % 24)
+    }
+    { print }' sea.txt
+}
+
+# Expects $1 events, and the Swell that `report` gave.
+check_events() {
+  hourly > hourly.txt
+  "$PROGRAM" pack hourly.txt > hourly.swg
+  "$PROGRAM" events --gap 240 hourly.swg beaches > events
+  [ "$(grep -c '^Event ' events)" = "$1" ]
+  [ "$(tail -n 5 events | awk 'NF == 5 { print $1, $5 }')" \
+    = "$(awk 'NF == 5 { print $1, $2 }' report)" ]
+}
+
 # Expects $1 swells in all. The energies have to be ones that pack without rounding.
 check_sea() {
   "$PROGRAM" pack sea.txt > sea.swg
@@ -55,6 +76,7 @@ check_sea() {
 # One swell that swings around the compass.
 make_sea 8760 36 30 '(s + g) % 36 < 12 ? 200 - r * 5 - (s + g) % 36 : 0'
 check_sea 8760
+check_events 1
 grep -qx 'The old unpacker agrees on every cell: 9,460,800 in 8,760 grids.' report
 
 # A reader that stops early is no success, and needs no message.
@@ -65,7 +87,15 @@ grep -qx 'The old unpacker agrees on every cell: 9,460,800 in 8,760 grids.' repo
 # One flat ridge at the greatest energy, which winds through the whole grid.
 make_sea 3 360 255 's > 0 && (r % 2 == 0 || s == (r % 4 == 1 ? 1 : 359)) ? 16711425 : 0'
 check_sea 3
+check_events 1
 
 # As many peaks as there's room for, each too small to be a swell.
 make_sea 3 360 255 'r % 2 == 0 && s % 2 == 0 ? 200 : 0'
 check_sea 0
+check_events 0
+
+# A year of 45 swells, near the 50 that a grid can have, each too far from the others to join them.
+# They're equal, so the shortest are numbered first, and none is taken as a tail.
+make_sea 8760 36 13 'r % 3 == 0 && s % 4 == 1 ? 200 : 0'
+check_sea 394200
+check_events 45
