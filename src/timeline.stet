@@ -11,7 +11,35 @@ pub data Swell { peak: Size, offshore: Int, beaches: List<Int> }
 // Swells from one grid, in the order of their numbers.
 pub data Sighting { time: u32, swells: List<Swell> }
 
+pub spec fn Swell.energy(self, place: Place) -> Int {
+  match place {
+    :offshore => @offshore
+    :beach(at) => @beaches.get(at) else 0
+  }
+}
+
+pub spec fn Sighting.energy(self, place: Place) -> Int { @swells.sum(swell => swell.energy(place)) }
+
+pub spec fn energy_in(sightings: [Sighting], place: Place) -> Int {
+  sightings.sum(sighting => sighting.energy(place))
+}
+
+pub spec fn is_in_time_order(sightings: [Sighting]) -> Bool {
+  every later in 0..sightings.size {
+    every earlier in 0..later { sightings[earlier].time < sightings[later].time }
+  }
+}
+
 pub fn Sighting.new(time: u32, found: Conditions) -> Sighting {
+  // It has the swells that `report` shows, in the same order and with the same figures.
+  claim result.time == time and result.swells.size == found.division.peaks.size
+  claim every number, swell in result.swells {
+    swell.peak == found.division.peaks[number]
+      and swell.offshore == found.offshore.swells[number]
+      and swell.beaches.size == found.beaches.size
+      and every at, arrival in found.beaches { swell.beaches[at] == arrival.energy.swells[number] }
+  }
+
   swells = List.filled_by(found.division.peaks.size, swell => Swell {
     peak: found.division.peaks[swell],
     offshore: found.offshore.swells[swell],
@@ -22,6 +50,8 @@ pub fn Sighting.new(time: u32, found: Conditions) -> Sighting {
 }
 
 pub fn Sighting.energy_at(self, place: Place) -> Int {
+  claim result == @energy(place)
+
   match place {
     :offshore => @swells.sum(swell => swell.offshore)
     :beach(at) => @swells.sum(swell => swell.beaches[at])
@@ -31,12 +61,61 @@ pub fn Sighting.energy_at(self, place: Place) -> Int {
 // The earliest time that two grids share.
 pub data RepeatedTime { time: u32 }
 
+spec fn is_repeated(sightings: [Sighting], time: u32) -> Bool {
+  any later in 0..sightings.size {
+    any earlier in 0..later {
+      sightings[earlier].time == time and sightings[later].time == time
+    }
+  }
+}
+
+proof fn repeats_stay(a: [Sighting], b: [Sighting], time: u32) {
+  require is_permutation(a, b)
+  claim is_repeated(a, time) == is_repeated(b, time)
+
+  permutation_all_pairs(a, b, (x, y) => x.time != time or y.time != time)
+}
+
 pub fn in_time_order(take sightings: List<Sighting>) -> List<Sighting> {
+  claim if succeeds {
+    is_permutation(result, old sightings) and is_in_time_order(result)
+  }
+
+  claim if fails RepeatedTime(repeated) { is_repeated(old sightings, repeated.time) }
+  claim every time: u32 {
+    if is_repeated(old sightings, time) { fails RepeatedTime(repeated) and repeated.time <= time }
+  }
+
+  spec unsorted = sightings
   sightings.sort_by(sighting => sighting.time)
+  prove every time: u32 { is_repeated(sightings, time) == is_repeated(unsorted, time) } by {
+    repeats_stay(sightings, unsorted, time)
+  }
+
   for at in 1..sightings.size {
+    invariant is_in_time_order(sightings.first_items(at))
+
     time = sightings[at].time
     if sightings[at - 1].time == time { fail RepeatedTime { time } }
   }
 
   sightings
+}
+
+// The order of a file's grids changes neither the timeline nor the time that's refused.
+pub proof fn order_is_ignored(a: List<Sighting>, b: List<Sighting>) {
+  require is_permutation(a, b)
+  claim if in_time_order(a) returns x {
+    if in_time_order(b) returns y { x == y }
+  }
+
+  claim if in_time_order(a) fails RepeatedTime(x) {
+    in_time_order(b) fails RepeatedTime(y) and x == y
+  }
+
+  if in_time_order(a) fails RepeatedTime(x) { repeats_stay(a, b, x.time) }
+  if in_time_order(b) fails RepeatedTime(y) { repeats_stay(a, b, y.time) }
+  if in_time_order(a) returns x and in_time_order(b) returns y {
+    permutation_sorted(x, y, (p, q) => p.time < q.time)
+  }
 }
