@@ -1,6 +1,6 @@
 // Follows each swell from one grid to the next.
 import ./grid { Layout, Seconds }
-import ./timeline { Sighting, Swell }
+import ./timeline { Place, Sighting, Swell, energy_in, is_in_time_order }
 
 const widest_turn = 30  // In degrees.
 const widest_period_step: Seconds = 2.0
@@ -9,6 +9,21 @@ pub type GapHours = Int where 1 <= it <= 240
 
 // An event's own swells in each grid that has given it one, in order of time.
 pub type Event { pub readonly sightings: List<Sighting> }
+  claim @sightings.size > 0 and is_in_time_order(@sightings)
+  claim every sighting in @sightings { sighting.swells.size > 0 }
+
+// How many times this swell is there, in the grid with this time.
+pub spec fn occurrences(sightings: [Sighting], time: u32, swell: Swell) -> Int {
+  sightings.sum(sighting => if sighting.time == time { sighting.swells.count_of(swell) } else { 0 })
+}
+
+pub spec fn energy_of_all(events: [Event], place: Place) -> Int {
+  events.sum(event => energy_in(event.sightings, place))
+}
+
+spec fn occurrences_in_all(events: [Event], time: u32, swell: Swell) -> Int {
+  events.sum(event => occurrences(event.sightings, time, swell))
+}
 
 fn Event.new(time: u32, take swell: Swell) -> Event {
   Event { sightings: [Sighting { time, swells: [swell] }] }
@@ -18,6 +33,19 @@ fn Event.lead_time(self) -> u32 { @sightings[@sightings.size - 1].time }
 fn Event.lead(self) -> read Swell { @sightings[@sightings.size - 1].swells[0] }
 
 fn Event.add(edit self, time: u32, take swell: Swell) {
+  proved require time >= @lead_time()
+  claim @lead_time() == time
+  claim @lead() == if (old self).lead_time() == time { (old self).lead() } else { old swell }
+  claim every place: Place {
+    energy_in(@sightings, place) == energy_in(old @sightings, place) + (old swell).energy(place)
+  }
+
+  claim every then: u32, other: Swell {
+    occurrences(@sightings, then, other)
+      == occurrences(old @sightings, then, other)
+        + if then == time and other == old swell { 1 } else { 0 }
+  }
+
   if @lead_time() == time {
     @sightings[@sightings.size - 1].swells.push(swell)
   } else {
@@ -27,10 +55,27 @@ fn Event.add(edit self, time: u32, take swell: Swell) {
 
 // Returns the events in the order that they begin.
 pub fn follow(layout: Layout, timeline: [Sighting], gap: GapHours) -> List<Event> {
+  proved require is_in_time_order(timeline)
+
+  // Every swell is in exactly one event, at its own time, and no event has any other.
+  claim every time: u32, swell: Swell {
+    occurrences_in_all(result, time, swell) == occurrences(timeline, time, swell)
+  }
+
+  claim every place: Place { energy_of_all(result, place) == energy_in(timeline, place) }
+
   var follower = Follower { layout, gap }
-  for sighting in timeline {
-    follower.move_on_to(sighting.time)
-    for swell in sighting.swells { follower.add(swell) }
+  for at, sighting in timeline {
+    invariant at == timeline.size or follower.now <= timeline[at].time
+    invariant every time: u32, swell: Swell {
+      occurrences_in_all(follower.events, time, swell) == occurrences(timeline[..at], time, swell)
+    }
+
+    invariant every place: Place {
+      energy_of_all(follower.events, place) == energy_in(timeline[..at], place)
+    }
+
+    follower.add_grid(sighting)
   }
 
   follower.events
@@ -45,13 +90,51 @@ type Follower {
   events: List<Event> = [],
   recent: List<Size> = [],
 }
+  claim every event in @events { event.lead_time() <= @now }
 
-fn Follower.move_on_to(edit self, time: u32) {
-  @now = time
-  @recent.retain(at => Int(time) - @events[at].lead_time() <= @gap * 3600)
+fn Follower.add_grid(edit self, sighting: Sighting) {
+  proved require sighting.time >= @now
+  claim @now == sighting.time
+  claim every place: Place {
+    energy_of_all(@events, place) == energy_of_all(old @events, place) + sighting.energy(place)
+  }
+
+  claim every time: u32, swell: Swell {
+    occurrences_in_all(@events, time, swell)
+      == occurrences_in_all(old @events, time, swell) + occurrences([sighting], time, swell)
+  }
+
+  @now = sighting.time
+  @recent.retain(at => Int(sighting.time) - @events[at].lead_time() <= @gap * 3600)
+  for at, swell in sighting.swells {
+    invariant @now == sighting.time
+    invariant every place: Place {
+      energy_of_all(@events, place)
+        == energy_of_all(old @events, place)
+          + sighting.swells[..at].sum(added => added.energy(place))
+    }
+
+    invariant every time: u32, other: Swell {
+      occurrences_in_all(@events, time, other)
+        == occurrences_in_all(old @events, time, other)
+          + if time == @now { sighting.swells[..at].count_of(other) } else { 0 }
+    }
+
+    @add(swell)
+  }
 }
 
 fn Follower.add(edit self, take swell: Swell) {
+  claim every place: Place {
+    energy_of_all(@events, place) == energy_of_all(old @events, place) + (old swell).energy(place)
+  }
+
+  claim every time: u32, other: Swell {
+    occurrences_in_all(@events, time, other)
+      == occurrences_in_all(old @events, time, other)
+        + if time == @now and other == old swell { 1 } else { 0 }
+  }
+
   if @event_for(swell) is some(at) {
     @events[at].add(@now, swell)
   } else {
