@@ -91,6 +91,42 @@ type Follower {
   recent: List<Size> = [],
 }
   claim every event in @events { event.lead_time() <= @now }
+  claim every at in @recent { at < @events.size }
+  claim every later in 0..@recent.size {
+    every earlier in 0..later { @recent[earlier] < @recent[later] }
+  }
+  claim every at, event in @events { @recent.has(at) == (@now - event.lead_time() <= 3600 * @gap) }
+
+// README.md's rules, written out again so that a slip in the code's can't move the claims' too.
+// They look at every event, and not just the recent ones.
+spec fn Follower.is_near(self, event: Event, swell: Swell) -> Bool {
+  sectors = @layout.sectors
+  one_way = (event.lead().peak % sectors - swell.peak % sectors).abs()
+  steps = min(one_way, sectors - one_way)
+  @now - event.lead_time() <= 3600 * @gap and (steps * (360 / sectors) <= 30 or steps == 1)
+}
+
+spec fn Follower.tenths_of(self, swell: Swell) -> Int {
+  @layout.periods.get(swell.peak / @layout.sectors) else 0
+}
+
+spec fn Follower.continues(self, event: Event, swell: Swell) -> Bool {
+  rows = (event.lead().peak / @layout.sectors - swell.peak / @layout.sectors).abs()
+  @is_near(event, swell)
+    and ((@tenths_of(event.lead()) - @tenths_of(swell)).abs() <= 20 or rows == 1)
+}
+
+spec fn Follower.may_join(self, event: Event, swell: Swell) -> Bool {
+  if any other in @events { @continues(other, swell) } { return @continues(event, swell) }
+  @is_near(event, swell)
+    and event.lead_time() == @now
+    and @tenths_of(event.lead()) > @tenths_of(swell)
+}
+
+spec fn Follower.outranks(self, chosen: Int, other: Int) -> Bool {
+  (energy, other_energy) = (@events[chosen].lead().offshore, @events[other].lead().offshore)
+  energy > other_energy or (energy == other_energy and chosen <= other)
+}
 
 fn Follower.add_grid(edit self, sighting: Sighting) {
   proved require sighting.time >= @now
@@ -125,6 +161,16 @@ fn Follower.add_grid(edit self, sighting: Sighting) {
 }
 
 fn Follower.add(edit self, take swell: Swell) {
+  // The swell goes to the event that the rules choose, or else to a new one with the next number.
+  spec chosen = (old self).event_for(old swell) else (old @events).size
+  claim @events.size == max((old @events).size, chosen + 1)
+  claim @events[chosen].sightings.last() is some(latest)
+    and latest.time == @now
+    and latest.swells.last() == old swell
+  claim every at, event in old @events {
+    if at != chosen { @events[at] == event }
+  }
+
   claim every place: Place {
     energy_of_all(@events, place) == energy_of_all(old @events, place) + (old swell).energy(place)
   }
@@ -145,6 +191,11 @@ fn Follower.add(edit self, take swell: Swell) {
 
 // Returns none if the swell begins an event.
 fn Follower.event_for(self, swell: Swell) -> Size? {
+  claim if result is some(chosen) { chosen < @events.size and @may_join(@events[chosen], swell) }
+  claim every at, event in @events {
+    if @may_join(event, swell) { result is some(chosen) and @outranks(chosen, at) }
+  }
+
   near = @recent.filter(at => is_like_direction(@layout, @events[at].lead().peak, swell.peak))
   @strongest(near.filter(at => is_like_period(@layout, @events[at].lead().peak, swell.peak)))
     else @strongest(near.filter(at => @could_be_tail(swell, @events[at])))
