@@ -5,6 +5,22 @@ import ./grid { Layout, timestamp_of }
 import ./passages { Account, Least, Passage }
 import ./report { aligned, direction_of, row }
 
+spec fn shows_passage(shown: [Text], label: [u8], passage: Passage) -> Bool {
+  shown.size == 6
+    and shown[0] == label
+    and shown[4] == decimal_with_commas(passage.at_peak)
+    and shown[5] == decimal_with_commas(passage.total)
+}
+
+spec fn shows_account(shown: [Text], label: [u8], account: Account) -> Bool {
+  shown.size == 5
+    and shown[0] == label
+    and shown[1] == decimal_with_commas(account.event_count)
+    and shown[2] == decimal_with_commas(account.shown)
+    and shown[3] == decimal_with_commas(account.left_out)
+    and shown[4] == decimal_with_commas(account.shown + account.left_out)
+}
+
 // Returns none if the event never has `least` offshore.
 pub fn event_table(
   number: Int,
@@ -23,6 +39,21 @@ fn event_rows(
   listed: [Beach],
   least: Least,
 ) -> List<List<Text>>? {
+  claim (result is not none) == passages.reaches_least(event, :offshore, least)
+  claim if result is some(shown) {
+    beaches = passages.beaches_reached(event, listed.size, least)
+    shown.size == 2 + beaches.size
+      and passages.passage(event, :offshore, least) is some(offshore)
+      and shows_passage(shown[1], "Offshore", offshore)
+      and every rank, reached in beaches {
+        shows_passage(
+          shown[2 + rank],
+          "  ".bytes + listed[reached.beach].name.bytes,
+          reached.passage,
+        )
+      }
+  }
+
   offshore = try passages.passage(event, :offshore, least)
   peak = passages.peak_sighting(event, :offshore).swells[0].peak
   heading = "Event {number}: {direction_of(layout, peak)}, {layout.period_of(peak)} s"
@@ -53,6 +84,12 @@ pub fn closing_table(all_events: [Event], listed: [Beach], least: Least) -> Text
 }
 
 fn closing_rows(all_events: [Event], listed: [Beach], least: Least) -> List<List<Text>> {
+  claim result.size == 2 + listed.size
+  claim shows_account(result[1], "Offshore", passages.account(all_events, :offshore, least))
+  claim every rank, ranked in passages.ranked_accounts(all_events, listed.size, least) {
+    shows_account(result[2 + rank], "  ".bytes + listed[ranked.beach].name.bytes, ranked.account)
+  }
+
   var rows: List<List<Text>> = [
     row("All events", ["Events", "Shown", "Left out", "Swell"]),
     account_row("Offshore", passages.account(all_events, :offshore, least)),
