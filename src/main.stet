@@ -6,7 +6,7 @@ import ./beaches { Beach, Exposure, is_reachable }
 import ./comparison { Standings }
 import ./crosscheck { CheckedFile, Disagreement }
 import ./event_tables
-import ./events { Event, GapHours }
+import ./events { Event, GapHours, energy_of_all }
 import ./format { StoredGrid }
 import ./grid { Grid, Layout, timestamp_of }
 import ./grid_text
@@ -14,7 +14,7 @@ import ./legacy { Header, Legacy, Record }
 import ./packed { Damage }
 import ./passages { Least }
 import ./report
-import ./timeline { Sighting }
+import ./timeline { Place, Sighting, energy_in, swell_in }
 
 // Reads a surf club's packed wave records.
 type Command =
@@ -166,7 +166,45 @@ fn print_report(
   print(report.check_line(grids.grid_count, grids.cell_count()))
 }
 
+// The swell energy at this place in all the grids that have been divided. It's what `report` adds
+// up.
+spec fn swell_found(place: Place) -> Int {
+  comparison.conditions.calls.sum(call => if call.result is some(found) {
+    swell_in(found, place)
+  } else {
+    0
+  })
+}
+
 fn follow_swells(grid_file: cli.File, beach_file: cli.File, options: EventOptions) {
+  claim before io.with_stdout(_) {
+    crosscheck.check returned _ and timeline.in_time_order returned _
+  }
+
+  // The events are worked out from every grid that the old unpacker read, once each.
+  claim before comparison.conditions(sea, _) { was_compared(comparison.conditions.calls.size, sea) }
+  claim if succeeds {
+    comparison.conditions.calls.size == Legacy.next_record.calls.size - 1
+  }
+
+  // They're for the beaches as they were listed, and the rows have those beaches' names.
+  claim before beach_text.parse(parsed) {
+    last read_text(beach_file) returned whole and parsed == whole
+  }
+
+  claim before sightings_in(_, coast) {
+    last beach_text.parse returned listed and coast.map(exposure => exposure.beach) == listed
+  }
+
+  claim before print_events(_, named, _, _, _) {
+    last beach_text.parse returned listed and named == listed
+  }
+
+  // Whatever the options, the events have all of the swell energy at each place, and no more.
+  claim before print_events(_, _, all_events, _, _) {
+    every place: Place { energy_of_all(all_events, place) == swell_found(place) }
+  }
+
   listed = read_beaches(beach_file)
   bytes = read_bytes(grid_file)
   grids = checked(grid_file, bytes)
@@ -180,8 +218,22 @@ fn follow_swells(grid_file: cli.File, beach_file: cli.File, options: EventOption
 }
 
 fn sightings_in(grids: CheckedFile, coast: [Exposure]) -> List<Sighting> {
+  claim before comparison.conditions(sea, exposures) {
+    grids.has_grid_at(comparison.conditions.calls.size, sea) and exposures == coast
+  }
+
+  claim comparison.conditions.calls.size == grids.grid_count
+  claim result.size == grids.grid_count
+  claim every at, sighting in result { sighting.time == grids.grids()[at].time }
+  claim every place: Place { energy_in(result, place) == swell_found(place) }
+
   var sightings = List<Sighting>()
   for sea in grids.each_grid() {
+    invariant _rest.is_at(grids, sightings.size)
+      and comparison.conditions.calls.size == sightings.size
+    invariant every at, sighting in sightings { sighting.time == grids.grids()[at].time }
+    invariant every place: Place { energy_in(sightings, place) == swell_found(place) }
+
     sightings.push(Sighting.new(sea.time, comparison.conditions(sea, coast)))
   }
 

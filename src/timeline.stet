@@ -30,7 +30,23 @@ pub spec fn is_in_time_order(sightings: [Sighting]) -> Bool {
   }
 }
 
+// A grid's swell energy at this place, as `report`'s summary adds it up.
+pub spec fn swell_in(found: Conditions, place: Place) -> Int {
+  match place {
+    :offshore => found.offshore.swells.sum()
+    :beach(at) => if found.beaches.get(at) is some(arrival) {
+      arrival.energy.swells.sum()
+    } else {
+      0
+    }
+  }
+}
+
 pub fn Sighting.new(time: u32, found: Conditions) -> Sighting {
+  require found.offshore.swells.size == found.division.peaks.size
+  require every arrival in found.beaches { arrival.energy.swells.size == found.division.peaks.size }
+  claim every place: Place { result.energy(place) == swell_in(found, place) }
+
   // It has the swells that `report` shows, in the same order and with the same figures.
   claim result.time == time and result.swells.size == found.division.peaks.size
   claim every number, swell in result.swells {
