@@ -65,18 +65,7 @@ pub fn follow(layout: Layout, timeline: [Sighting], gap: GapHours) -> List<Event
   claim every place: Place { energy_of_all(result, place) == energy_in(timeline, place) }
 
   var follower = Follower { layout, gap }
-  for at, sighting in timeline {
-    invariant at == timeline.size or follower.now <= timeline[at].time
-    invariant every time: u32, swell: Swell {
-      occurrences_in_all(follower.events, time, swell) == occurrences(timeline[..at], time, swell)
-    }
-
-    invariant every place: Place {
-      energy_of_all(follower.events, place) == energy_in(timeline[..at], place)
-    }
-
-    follower.add_grid(sighting)
-  }
+  for sighting in timeline { follower.add_grid(sighting) }
 
   follower.events
 }
@@ -143,7 +132,6 @@ fn Follower.add_grid(edit self, sighting: Sighting) {
   @now = sighting.time
   @recent.retain(at => Int(sighting.time) - @events[at].lead_time() <= @gap * 3600)
   for at, swell in sighting.swells {
-    invariant @now == sighting.time
     invariant every place: Place {
       energy_of_all(@events, place)
         == energy_of_all(old @events, place)

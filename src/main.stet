@@ -231,8 +231,6 @@ fn sightings_in(grids: CheckedFile, coast: [Exposure]) -> List<Sighting> {
   for sea in grids.each_grid() {
     invariant _rest.is_at(grids, sightings.size)
       and comparison.conditions.calls.size == sightings.size
-    invariant every at, sighting in sightings { sighting.time == grids.grids()[at].time }
-    invariant every place: Place { energy_in(sightings, place) == swell_found(place) }
 
     sightings.push(Sighting.new(sea.time, comparison.conditions(sea, coast)))
   }

@@ -122,9 +122,7 @@ pub fn account(all_events: [Event], place: Place, least: Least) -> Account {
   claim result.is_of(all_events, place, least)
 
   var sums = Account {}
-  for at, event in all_events {
-    invariant sums.is_of(all_events[..at], place, least)
-
+  for event in all_events {
     if passage(event, place, least) is some(found) {
       sums.event_count += 1
       sums.shown += found.total

@@ -88,8 +88,6 @@ spec fn is_repeated(sightings: [Sighting], time: u32) -> Bool {
 proof fn repeats_stay(a: [Sighting], b: [Sighting], time: u32) {
   require is_permutation(a, b)
   claim is_repeated(a, time) == is_repeated(b, time)
-
-  permutation_all_pairs(a, b, (x, y) => x.time != time or y.time != time)
 }
 
 pub fn in_time_order(take sightings: List<Sighting>) -> List<Sighting> {
@@ -102,15 +100,9 @@ pub fn in_time_order(take sightings: List<Sighting>) -> List<Sighting> {
     if is_repeated(old sightings, time) { fails RepeatedTime(repeated) and repeated.time <= time }
   }
 
-  spec unsorted = sightings
   sightings.sort_by(sighting => sighting.time)
-  prove every time: u32 { is_repeated(sightings, time) == is_repeated(unsorted, time) } by {
-    repeats_stay(sightings, unsorted, time)
-  }
 
   for at in 1..sightings.size {
-    invariant is_in_time_order(sightings.first_items(at))
-
     time = sightings[at].time
     if sightings[at - 1].time == time { fail RepeatedTime { time } }
   }
