@@ -1,7 +1,7 @@
 # swell
-Reads a surf club's packed wave records, separates overlapping swells, and compares the beaches that
-they reach. It replaces the club's C reader, and checks every cell against that reader before it
-prints anything.
+Reads a surf club's packed wave records, separates overlapping swells, follows each until it fades,
+and compares the beaches that they reach. It replaces the club's C reader, and checks every cell
+against that reader before it prints anything.
 
 ## Running it
 Building needs a C compiler. The program is tmp/main, and needs tmp/main.foreign beside it.
@@ -62,7 +62,61 @@ or a file that has no grids. It names the first such beach, prints no results an
 - A mound is a swell if it peaks at 7 seconds or longer, and has at least 2% of the grid's energy.
   Other mounds are chop. If its strongest cells tie, the longest of their periods counts.
 
+## Events
+`events` follows each swell from its arrival until it fades. The example's two grids are a day apart,
+so it needs a longer gap than the usual 6 hours:
+
+    tmp/main events --gap 24 --least 1000 tmp/buoy.swg examples/beaches.txt
+
+It prints a table for each event, and then their totals. These are its first table and its last:
+
+    Event 1: 165° SSE, 14.0 s                 First                  Peak                  Last  At peak  Total
+    Offshore                   2027-01-05T06:00:00Z  2027-01-05T06:00:00Z  2027-01-06T06:00:00Z    4,268  5,297
+      Back Beach               2027-01-05T06:00:00Z  2027-01-05T06:00:00Z  2027-01-05T06:00:00Z    4,092  5,064
+      Main Beach               2027-01-05T06:00:00Z  2027-01-05T06:00:00Z  2027-01-05T06:00:00Z    1,268  1,399
+
+    All events          Events   Shown  Left out   Swell
+    Offshore                 3  11,876         0  11,876
+      Back Beach             1   5,064       713   5,777
+      Lighthouse Point       1   4,206       222   4,428
+      Main Beach             2   3,126         9   3,135
+      Kiddies Corner         0       0       608     608
+
+    The old unpacker agrees on every cell: 384 in 2 grids.
+
+`--least ENERGY` is 1 unless given, and `--gap HOURS` is 6. Each takes a whole number from 1, and
+`--gap` at most 240. `events` refuses all that `report` does, and then a file in which two grids have
+the same time: it names the earliest such time, prints no results and exits with 1.
+
+**Following.** The grids are taken in order of time, and each grid's swells in the order of their
+numbers. Each swell joins one event or begins one, and chop is in none. Events are numbered as they
+begin. An event's *lead* is its first swell in the latest grid that has given it one, which may be
+this grid.
+1. An event is *near* a swell if its lead is at most the gap earlier, and their peak directions are at
+   most 30° apart or in neighbouring sectors.
+2. The swell may join a near event if its peak period and the lead's are at most 2.0 s apart, or in
+   neighbouring rows.
+3. Only if there's no such event, it may join a near one whose lead is in this same grid and has a
+   longer period, since noise often breaks off a swell's short tail.
+4. Of those that it may join, it takes the one whose lead has the most offshore energy, and on a tie
+   the lowest number.
+
+**An event's table** is headed by the direction and period of its first swell in the grid where it
+peaks offshore. Its energy in a grid is the sum of its swells', and each row goes by its own energy.
+- First and Last are the first and last grids with at least `--least`, whatever dips lie between.
+- Peak is the grid with the most, the earliest on a tie. Beaches are ranked by that energy, At peak.
+- Total is over all the event's grids, also those under `--least`.
+- A row that never reaches `--least` is left out. If that's Offshore, so is the table, and the other
+  events keep their numbers.
+
+In **All events**, Events counts the tables that show the row, and Shown adds up its Totals in them.
+Left out is the rest of its swell energy, and Swell is the two together, the same as in `report`.
+
 ## Limits
+- Two real swells with a like direction and period can be shown as one event.
+- `events` keeps about 200 bytes for each swell in the file, and more with many beaches. It compares
+  each swell with every event that's within the gap. Ten years of hourly grids with 30 swells each
+  take ten seconds, but ten days of noisy grids a second apart take minutes with `--gap 240`.
 - The background's margin covers the packer's rounding of a flat floor. A floor that's rougher than
   that margin can still join a swell, and then a beach that faces away is shown some of that swell.
 - The limits of 7 seconds, 2%, 1% and three quarters are fixed. So a small swell beside a much larger
@@ -89,8 +143,8 @@ These hold for every file and every beach. They don't promise that a command fin
 **The check against the old unpacker.**
 - A file only passes if the old unpacker was given the same bytes, and read the same layout, the same
   number of grids, and the same time and cells in every grid.
-- `report` and `unpack` print nothing to standard output until then. The grids that they go on to use
-  are the ones that were compared: all of them, once each and in order.
+- `report`, `events` and `unpack` print nothing to standard output until then. The grids that they go
+  on to read are the ones that were compared: all of them, once each and in order.
 
 **Swells.**
 - Each cell with energy belongs to exactly one swell or to chop. Each of those has the energy of its
@@ -123,6 +177,20 @@ These hold for every file and every beach. They don't promise that a command fin
   tie stay in order.
 - The proofs stop at the text of each entry. Lining the entries up and printing them are only tested.
 
+**Events.**
+- Every swell is in exactly one event, with the peak and the energies that `report` gives it. So a
+  beach gets nothing from a blocked direction here either. Whatever the options, the events add up to
+  the same swell energy as `report`'s summary, offshore and at each beach.
+- Sorting gives the same run of grids, whatever their order in the file. It fails just when two have
+  the same time, and gives the earliest such time, and `events` then prints no results. That the
+  printed text is the same for any order is only tested, as are the refusal's message and exit code.
+- Each swell goes to the event that the four rules give, or begins the next if they give none. That a
+  grid's swells are taken in the order of their numbers is only tested.
+- An event has a row just where it reaches `--least`. Each row's First, Peak, Last, At peak and Total
+  are as above, and so are the closing table's figures, and the order of the beaches in both.
+- Each energy and count is in its own row and column. Only tested are the times' text and columns, the
+  headings, that each table is printed in its turn, and that the options reach the rules.
+
 ## What's checked on every run
 That the old unpacker reads the same cells as the new one. Nothing is proved about the C.
 
@@ -133,6 +201,6 @@ of damage a message names; beaches' names, and refusing one that's listed twice;
 leaves its swells and chop the same; the times, compass points, shares and headings in the report; and
 exit codes.
 
-The mounds are compared with a plain search by flooding and climbing, and the whole report with a
-plain model (src/model.tests), on made-up seas. test/large.sh runs a year of hourly grids, and the
-largest grids that the format holds.
+The mounds are compared with a plain search by flooding and climbing, and all that `report` and
+`events` print with plain models (src/model.tests and src/event_model.tests), on made-up seas.
+test/large.sh runs a year of hourly grids, and the largest grids that the format holds.

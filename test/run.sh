@@ -44,12 +44,15 @@ expect_exit 2 "$PROGRAM" report sea.swg
 expect_exit 0 "$PROGRAM" --help
 expect_text out usage
 
-# The example in README.md.
+# The examples in README.md.
 project=$(dirname "$0")/..
 "$PROGRAM" pack "$project/examples/buoy.txt" > buoy.swg
 expect_exit 0 "$PROGRAM" report buoy.swg "$project/examples/beaches.txt"
 expect_text out '  Back Beach         5,777    48%                3    99'
 expect_text out 'agrees on every cell: 384 in 2 grids'
+expect_exit 0 "$PROGRAM" events --gap 24 --least 1000 buoy.swg "$project/examples/beaches.txt"
+expect_text out 'Offshore                   2027-01-05T06:00:00Z  2027-01-05T06:00:00Z  2027-01-06T06:00:00Z    4,268  5,297'
+expect_text out '  Main Beach             2   3,126         9   3,135'
 
 if [ -w /dev/full ]; then
   expect_exit 3 sh -c '"$PROGRAM" pack sea.txt > /dev/full'
