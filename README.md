@@ -189,7 +189,7 @@ These hold for every file and every beach. They don't promise that a command fin
 - An event has a row just where it reaches `--least`. Each row's First, Peak, Last, At peak and Total
   are as above, and so are the closing table's figures, and the order of the beaches in both.
 - Each energy and count is in its own row and column. Only tested are the times' text and columns, the
-  headings, that each table is printed in its turn, and that the options reach the rules.
+  headings, that each table is printed in its turn with the given `--least`, and reading the options.
 
 ## What's checked on every run
 That the old unpacker reads the same cells as the new one. Nothing is proved about the C.

@@ -200,6 +200,23 @@ fn follow_swells(grid_file: cli.File, beach_file: cli.File, options: EventOption
     last beach_text.parse returned listed and named == listed
   }
 
+  // Each step is given all that the one before it found, and the options as they were given.
+  claim before timeline.in_time_order(unsorted) {
+    last sightings_in returned found and unsorted == found
+  }
+
+  claim before events.follow(layout, followed, gap) {
+    last timeline.in_time_order returned sorted
+      and followed == sorted
+      and gap == options.gap
+      and last crosscheck.check returned file
+      and layout == file.layout
+  }
+
+  claim before print_events(_, _, all_events, least, _) {
+    last events.follow returned found and all_events == found and least == options.least
+  }
+
   // Whatever the options, the events have all of the swell energy at each place, and no more.
   claim before print_events(_, _, all_events, _, _) {
     every place: Place { energy_of_all(all_events, place) == swell_found(place) }
@@ -224,7 +241,12 @@ fn sightings_in(grids: CheckedFile, coast: [Exposure]) -> List<Sighting> {
 
   claim comparison.conditions.calls.size == grids.grid_count
   claim result.size == grids.grid_count
-  claim every at, sighting in result { sighting.time == grids.grids()[at].time }
+  claim every at, sighting in result {
+    sighting.time == grids.grids()[at].time
+      and comparison.conditions.calls[at].result is some(found)
+      and sighting.has_swells_of(found)
+  }
+
   claim every place: Place { energy_in(result, place) == swell_found(place) }
 
   var sightings = List<Sighting>()

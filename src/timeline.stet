@@ -42,19 +42,23 @@ pub spec fn swell_in(found: Conditions, place: Place) -> Int {
   }
 }
 
+// It has the swells that `report` shows, in the same order and with the same figures.
+pub spec fn Sighting.has_swells_of(self, found: Conditions) -> Bool {
+  @swells.size == found.division.peaks.size and every number, swell in @swells {
+    swell.peak == found.division.peaks[number]
+      and found.offshore.swells.get(number) == swell.offshore
+      and swell.beaches.size == found.beaches.size
+      and every at, arrival in found.beaches {
+        arrival.energy.swells.get(number) == swell.beaches[at]
+      }
+  }
+}
+
 pub fn Sighting.new(time: u32, found: Conditions) -> Sighting {
   require found.offshore.swells.size == found.division.peaks.size
   require every arrival in found.beaches { arrival.energy.swells.size == found.division.peaks.size }
   claim every place: Place { result.energy(place) == swell_in(found, place) }
-
-  // It has the swells that `report` shows, in the same order and with the same figures.
-  claim result.time == time and result.swells.size == found.division.peaks.size
-  claim every number, swell in result.swells {
-    swell.peak == found.division.peaks[number]
-      and swell.offshore == found.offshore.swells[number]
-      and swell.beaches.size == found.beaches.size
-      and every at, arrival in found.beaches { swell.beaches[at] == arrival.energy.swells[number] }
-  }
+  claim result.time == time and result.has_swells_of(found)
 
   swells = List.filled_by(found.division.peaks.size, swell => Swell {
     peak: found.division.peaks[swell],
@@ -101,7 +105,6 @@ pub fn in_time_order(take sightings: List<Sighting>) -> List<Sighting> {
   }
 
   sightings.sort_by(sighting => sighting.time)
-
   for at in 1..sightings.size {
     time = sightings[at].time
     if sightings[at - 1].time == time { fail RepeatedTime { time } }
