@@ -1,7 +1,10 @@
 # Notes
 
 ## Open questions
-None.
+- Should long waves wrap in from a blocked direction? The ticket for `wrap` gives a beach "all the
+  energy of each sector" within its wrap, and doesn't mention blocked arcs. SPEC.md says that a beach
+  gets nothing from them, so for now rule 5 wins: `open 40-160, blocked 170, wrap 20` gets nothing from
+  170°.
 
 ## Rules that always hold
 1. Every cell that I'm shown is the one that the old unpacker reads. If the two readers differ
@@ -9,13 +12,17 @@ None.
 2. Each cell with energy belongs to exactly one swell or to background chop.
 3. The swells and the chop add up to the grid's total, to the last unit.
 4. A swell straddling north stays one swell.
-5. A beach gets no energy from directions listed as blocked.
+5. A beach gets no energy from directions listed as blocked, even with a wrap.
 6. A file that breaks the format or its checksum is refused, and never read as a different sea.
 7. A floor that was flat before packing, with nothing under it, is all chop afterwards.
-8. Every beach in a report has at least one sector that it can get energy from.
+8. Every beach in a report has at least one sector that it can get energy from, in one of the
+   file's rows.
 9. Every swell is in exactly one event, so `events` gives the same Swell as `report`, offshore and at
    each beach, whatever the options.
 10. The order of a file's grids changes nothing that `events` prints.
+11. Adding a wrap never lowers a beach's energy, never takes it above Offshore's, and changes no other
+    beach's. The swells, the events and Offshore's figures stay as they are.
+12. A beach without a wrap gets just its open sectors that aren't blocked, at every period.
 
 ## Other rules
 - Times are in UTC, and each grid counts equally in the totals. `report` keeps the file's order, where
@@ -36,7 +43,12 @@ None.
   there's no swell. Beaches don't compete for energy, so their shares can add up to more than 100%.
 - Beaches that tie stay in the order that they were listed.
 - North is both 0 and 360, so `0-360` is the whole compass. One number is an arc of just that degree.
-- An open arc that's too narrow to include any sector's middle lets nothing in.
+- An open arc that's too narrow to include any sector's middle lets nothing in by itself, but a wrap
+  still counts from its ends.
+- A wrap is measured from the ends of the open arcs as they're written, even an end that's blocked. A
+  blocked arc shuts only its own sectors, so long waves still wrap in from those beyond it.
+- A beach with a wrap and no open arc is refused by its name, as one that no sector reaches, and not
+  as a mistake on its line.
 - A damaged file, or unpackers that disagree, are reported ahead of a beach that no sector reaches.
 - A list with no beaches, or with the same name twice, is refused. Case, the kind or number of spaces
   between words, and invisible characters don't make a name different.
