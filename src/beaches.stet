@@ -1,13 +1,18 @@
 // Which directions reach a beach.
 import ./grid { Energy, Grid, Layout, Sectors }
 
+const shortest_wrapping_period = 120  // In tenths of a second.
+
 // Degrees clockwise from north, which is both 0 and 360.
 pub type Bearing = Int where 0 <= it <= 360
 
 // An arc runs clockwise, and includes both of its ends.
 pub data Arc { from: Bearing, to: Bearing }
 
-pub data Beach { name: Text, open: List<Arc>, blocked: List<Arc> }
+// How many degrees beyond the ends of its open arcs a beach gets long waves from.
+pub type Wrap = Int where 1 <= it <= 90
+
+pub data Beach { name: Text, open: List<Arc>, blocked: List<Arc>, wrap: Wrap? = none }
 
 // The claims' own words for arcs and sectors, which share nothing with the code below.
 spec fn lists(arc: Arc, degree: Int) -> Bool {
@@ -18,10 +23,11 @@ spec fn lists(arc: Arc, degree: Int) -> Bool {
   }
 }
 
+spec fn degrees_apart(a: Int, b: Int) -> Int { min((a - b).abs(), 360 - (a - b).abs()) }
+
 spec fn covers(sectors: Sectors, sector: Int, degree: Int) -> Bool {
   width = 360 / sectors
-  gap = (degree - sector * width).abs()
-  2 * min(gap, 360 - gap) <= width
+  2 * degrees_apart(degree, sector * width) <= width
 }
 
 pub spec fn is_blocked(beach: Beach, sectors: Sectors, sector: Int) -> Bool {
@@ -30,19 +36,42 @@ pub spec fn is_blocked(beach: Beach, sectors: Sectors, sector: Int) -> Bool {
   }
 }
 
-pub spec fn reaches(beach: Beach, sectors: Sectors, sector: Int) -> Bool {
-  middle = sector * (360 / sectors)
-  is_open = any arc in beach.open { lists(arc, middle) or (middle == 0 and lists(arc, 360)) }
-  is_open and not is_blocked(beach, sectors, sector)
+spec fn is_open(beach: Beach, degree: Int) -> Bool {
+  any arc in beach.open { lists(arc, degree) or (degree == 0 and lists(arc, 360)) }
 }
 
-pub spec fn is_reachable(beach: Beach, sectors: Sectors) -> Bool {
-  any sector in 0..sectors { reaches(beach, sectors, sector) }
+spec fn is_within_wrap(beach: Beach, degree: Int) -> Bool {
+  beach.wrap is some(wrap) and any arc in beach.open {
+    degrees_apart(degree, arc.from) <= wrap or degrees_apart(degree, arc.to) <= wrap
+  }
+}
+
+// Waves from this sector get to the beach, if their period is this many tenths of a second.
+spec fn reaches(beach: Beach, sectors: Sectors, sector: Int, tenths: Int) -> Bool {
+  middle = sector * (360 / sectors)
+  (is_open(beach, middle) or (tenths >= 120 and is_within_wrap(beach, middle)))
+    and not is_blocked(beach, sectors, sector)
+}
+
+pub spec fn cell_reaches(beach: Beach, layout: Layout, cell: Int) -> Bool {
+  layout.periods.get(cell / layout.sectors) is some(tenths)
+    and reaches(beach, layout.sectors, cell % layout.sectors, tenths)
+}
+
+pub spec fn is_reachable(beach: Beach, layout: Layout) -> Bool {
+  any sector in 0..layout.sectors {
+    any tenths in layout.periods { reaches(beach, layout.sectors, sector, tenths) }
+  }
 }
 
 fn Arc.has(self, bearing: Int) -> Bool {
   length = if @from <= @to { @to - @from } else { @to + 360 - @from }
   (bearing - @from).floor_mod(360) <= length
+}
+
+// The bearing is at most `wrap` before the arc's start, or after its end.
+fn Arc.wraps_to(self, bearing: Int, wrap: Wrap) -> Bool {
+  (@from - bearing).floor_mod(360) <= wrap or (bearing - @to).floor_mod(360) <= wrap
 }
 
 // An arc overlaps a sector if it has the sector's first whole degree, or starts inside the sector.
@@ -62,34 +91,60 @@ fn Arc.overlaps(self, layout: Layout, sector: Size) -> Bool {
   @has(first) or starts_inside
 }
 
-// A sector reaches the beach if its middle is open, and none of it is blocked.
-fn Beach.admits(self, layout: Layout, sector: Size) -> Bool {
-  require sector < layout.sectors
-  claim result == reaches(self, layout.sectors, sector)
+// Which of a sector's waves reach a beach.
+type Admitted = no_waves | long_waves | all_waves
 
-  middle = layout.bearing(sector)
-  @open.any(arc => arc.has(middle)) and not @blocked.any(arc => arc.overlaps(layout, sector))
+fn Admitted.includes(self, tenths: u16) -> Bool {
+  match self {
+    :no_waves => false
+    :long_waves => tenths >= shortest_wrapping_period
+    :all_waves => true
+  }
 }
 
-// Which of a layout's sectors reach a beach. It's worked out once for all of a file's grids.
-pub type Exposure { pub readonly beach: Beach, pub readonly layout: Layout, admitted: List<Bool> }
+// A sector goes by its middle, unless any of it is blocked. Not even a wrap opens it then.
+fn Beach.admits(self, layout: Layout, sector: Size) -> Admitted {
+  require sector < layout.sectors
+  claim every tenths: u16 {
+    result.includes(tenths) == reaches(self, layout.sectors, sector, tenths)
+  }
+
+  middle = layout.bearing(sector)
+  if @blocked.any(arc => arc.overlaps(layout, sector)) { return :no_waves }
+  if @open.any(arc => arc.has(middle)) { return :all_waves }
+  if @wrap is some(wrap) and @open.any(arc => arc.wraps_to(middle, wrap)) { return :long_waves }
+  :no_waves
+}
+
+// What reaches a beach from each of a layout's sectors. It's worked out once for all of a file's
+// grids.
+pub type Exposure {
+  pub readonly beach: Beach,
+  pub readonly layout: Layout,
+  admitted: List<Admitted>,
+}
   claim @admitted.size == @layout.sectors
-  claim every sector, is_admitted in @admitted {
-    is_admitted == reaches(@beach, @layout.sectors, sector)
+  claim every sector, waves in @admitted {
+    every tenths: u16 {
+      waves.includes(tenths) == reaches(@beach, @layout.sectors, sector, tenths)
+    }
   }
 
   // Otherwise a mistake in a beach's arcs would look like a flat day.
-  claim is_reachable(@beach, @layout.sectors)
+  claim is_reachable(@beach, @layout)
 
-// None of a layout's sectors reaches the beach with this name.
+// None of a layout's sectors reaches the beach with this name, at any of its periods.
 pub data Unreachable { name: Text }
 
 pub fn Exposure.new(beach: Beach, layout: Layout) -> Exposure {
-  claim succeeds == is_reachable(beach, layout.sectors)
+  claim succeeds == is_reachable(beach, layout)
   claim if succeeds { result.beach == beach and result.layout == layout }
 
   admitted = List.filled_by(layout.sectors, sector => beach.admits(layout, sector))
-  if not admitted.has(true) { fail Unreachable { name: beach.name } }
+  if not admitted.any(waves => layout.periods.any(tenths => waves.includes(tenths))) {
+    fail Unreachable { name: beach.name }
+  }
+
   Exposure { beach, layout, admitted }
 }
 
@@ -98,8 +153,7 @@ pub fn Exposure.arriving(self, sea: Grid) -> List<Energy> {
   require sea.layout.sectors == @layout.sectors
   claim result.size == sea.cells.size
   claim every cell, energy in result {
-    energy
-      == if reaches(@beach, @layout.sectors, cell % @layout.sectors) { sea.cells[cell] } else { 0 }
+    energy == if cell_reaches(@beach, sea.layout, cell) { sea.cells[cell] } else { 0 }
   }
 
   // A beach gets no energy from directions listed as blocked.
@@ -108,6 +162,7 @@ pub fn Exposure.arriving(self, sea: Grid) -> List<Energy> {
   }
 
   List.filled_by(sea.cells.size, cell => {
-    if @admitted[cell % @layout.sectors] { sea.cells[cell] } else { 0 }
+    (row, sector) = (cell / @layout.sectors, cell % @layout.sectors)
+    if @admitted[sector].includes(sea.layout.periods[row]) { sea.cells[cell] } else { 0 }
   })
 }

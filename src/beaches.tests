@@ -1,11 +1,19 @@
-import ./seas { sea_of }
-
 fn arcs(ends: [(Bearing, Bearing)]) -> List<Arc> { ends.map(((from, to)) => Arc { from, to }) }
 
 // The middles of the 30-degree sectors from which the beach gets energy, or none if it's refused.
-fn reaching(open: [(Bearing, Bearing)], blocked: [(Bearing, Bearing)] = []) -> List<Int> {
-  sea = sea_of(12, List.filled(12, 5))
-  beach = Beach { name: "Test", open: arcs(open), blocked: arcs(blocked) }
+fn reaching(
+  open: [(Bearing, Bearing)],
+  blocked: [(Bearing, Bearing)] = [],
+  wrap: Wrap? = none,
+  tenths: u16 = 120,
+) -> List<Int> {
+  sea = Grid {
+    layout: Layout { sectors: 12, periods: [tenths] },
+    time: 0,
+    cells: List.filled(12, 5),
+  }
+
+  beach = Beach { name: "Test", open: arcs(open), blocked: arcs(blocked), wrap }
   exposure = Exposure.new(beach, sea.layout) catch Unreachable(_) { return [] }
   var bearings = List<Int>()
   for sector, energy in exposure.arriving(sea) {
@@ -45,4 +53,27 @@ test "it matches a walk along the blocked arc" (from: Bearing, length: u8) {
   }
 
   expect reaching([(0, 360)], [(from, (from + length) % 360)]) == expected
+}
+
+test "a wrap reaches just that far beyond each end, across north too" {
+  expect reaching([(90, 150)], wrap: 29) == [90, 120, 150]
+  expect reaching([(90, 150)], wrap: 30) == [60, 90, 120, 150, 180]
+  expect reaching([(10, 15)], wrap: 40) == [0, 30, 330]
+  expect reaching([(345, 350)], wrap: 40) == [0, 30, 330]
+  expect reaching([each((0, 0), (360, 360), (360, 0))], wrap: 30) == [0, 30, 330]
+}
+
+test "an arc whose wraps meet or overlap is open all round" {
+  expect reaching([(0, each(180, 181, 270, 360))], wrap: 90).size == 12
+}
+
+test "only waves of 12.0 s or longer wrap" {
+  expect reaching([(90, 90)], wrap: 30, tenths: each(1, 119)) == [90]
+  expect reaching([(90, 90)], wrap: 30, tenths: each(120, 65_535)) == [60, 90, 120]
+}
+
+test "a wrap opens no blocked sector, but reaches past one" {
+  expect reaching([(90, 150)], [(170, 170)], wrap: 60) == [30, 60, 90, 120, 150, 210]
+  expect reaching([(90, 150)], [(195, 195)], wrap: 60) == [30, 60, 90, 120, 150]
+  expect reaching([(90, 150)], [(90, 150)], wrap: 30) == [60, 180]
 }

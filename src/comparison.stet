@@ -1,17 +1,17 @@
 // What each beach gets from one grid, and from all of a file's grids together.
-import ./beaches { Beach, Exposure, reaches }
+import ./beaches { Beach, Exposure, cell_reaches }
 import ./format { StoredGrid }
-import ./grid { Energy, Grid, Sectors }
+import ./grid { Energy, Grid, Layout }
 import ./swells { Division, Tally, owned_by }
 
 // `beaches` has what reaches each beach, in the order that they were listed.
 pub data Conditions { division: Division, offshore: Tally, beaches: List<Arrival> }
 pub data Arrival { name: Text, energy: Tally }
 
-// The energy in the cells whose sectors are open to the beach, and not blocked.
-spec fn energy_reaching(beach: Beach, sectors: Sectors, cells: [Int]) -> Int {
+// The energy in the cells that are open to the beach or wrap into it, and aren't blocked.
+spec fn energy_reaching(beach: Beach, layout: Layout, cells: [Int]) -> Int {
   range_list(0, cells.size).sum(cell => {
-    if reaches(beach, sectors, cell % sectors) { cells.get(cell) else 0 } else { 0 }
+    if cell_reaches(beach, layout, cell) { cells.get(cell) else 0 } else { 0 }
   })
 }
 
@@ -30,7 +30,7 @@ pub fn conditions(sea: Grid, coast: [Exposure]) -> Conditions {
   claim result.beaches.size == coast.size
   claim every at, arrival in result.beaches {
     arrival.name == coast[at].beach.name
-      and arrival.energy.total() == energy_reaching(coast[at].beach, sea.layout.sectors, sea.cells)
+      and arrival.energy.total() == energy_reaching(coast[at].beach, sea.layout, sea.cells)
   }
 
   // No energy moves between the swells, or to or from the chop.
@@ -70,11 +70,11 @@ fn Total.add(edit self, tally: Tally) {
 
 pub type Standings { pub readonly offshore: Total, beaches: List<Total> }
 
-// Offshore has all of these grids' energy, and each beach has just what its open sectors let in.
+// Offshore has all of these grids' energy, and each beach has just what reaches it.
 pub spec fn Standings.accounts_for(
   self,
   grids: [StoredGrid],
-  sectors: Sectors,
+  layout: Layout,
   listed: [Beach],
 ) -> Bool {
   @offshore.swell + @offshore.chop == grids.sum(stored => stored.cells.sum())
@@ -82,7 +82,7 @@ pub spec fn Standings.accounts_for(
     and every at, total in @beaches {
       total.name == listed[at].name
         and total.swell + total.chop
-          == grids.sum(stored => energy_reaching(listed[at], sectors, stored.cells))
+          == grids.sum(stored => energy_reaching(listed[at], layout, stored.cells))
     }
 }
 

@@ -101,7 +101,7 @@ fn compare_beaches(grid_file: cli.File, beach_file: cli.File, options: ReportOpt
 
   // Every beach in a report can get energy from one of the file's sectors, even with no grids.
   claim before print_report(grids, coast, _, _) {
-    every exposure in coast { is_reachable(exposure.beach, grids.layout.sectors) }
+    every exposure in coast { is_reachable(exposure.beach, grids.layout) }
   }
 
   listed = read_beaches(beach_file)
@@ -137,7 +137,7 @@ fn print_report(
 
   // The totals agree over the whole file, and have nothing from a blocked direction.
   claim before report.standings_table(totals) {
-    totals.accounts_for(grids.grids(), grids.layout.sectors, coast.map(exposure => exposure.beach))
+    totals.accounts_for(grids.grids(), grids.layout, coast.map(exposure => exposure.beach))
   }
 
   // The last line counts just what was compared.
@@ -153,7 +153,7 @@ fn print_report(
       == if options.summary { 0 } else { comparison.conditions.calls.size }
     invariant standings.accounts_for(
       grids.grids()[..comparison.conditions.calls.size],
-      grids.layout.sectors,
+      grids.layout,
       coast.map(exposure => exposure.beach),
     )
 
