@@ -57,3 +57,26 @@ test "a comment that ends with a lone CR doesn't hide the next beach" {
 }
 
 test "an empty list is refused" { expect parse("# None yet\n") fails Mistake { .. } }
+
+test "a wrap from 1 to 90 may stand anywhere among a beach's arcs, and is that beach's alone" {
+  wrap = each(1..=90)
+  var clauses: List<Text> = ["open 40-160", "blocked 85-95"]
+  plain = parse("Cove: {clauses.join(", ")}\nPoint: open 0")
+  clauses.insert(each(0..=2), "wrap {wrap}")
+  expect parse("Cove: {clauses.join(", ")}\nPoint: open 0")
+    == [Beach { ..plain[0], wrap }, plain[1]]
+}
+
+test "a wrap with any other value, or with none, is a mistake" {
+  degrees =
+    each("", "0", "91", "360", "-5", "+5", "2.0", "20°", "10-20", "10 20", "18446744073709551636")
+  expect parse("Point: open 0-90\nCove: open 0-90, wrap {degrees}") fails Mistake {
+    line_number: 2,
+    ..,
+  }
+}
+
+test "a second wrap is a mistake, even if it's the same" {
+  line = "Cove: wrap 20, open 0-90, wrap {each("20", "30", "")}"
+  expect parse("Point: open 0-90, wrap 20\n{line}") fails Mistake { line_number: 2, .. }
+}

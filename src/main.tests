@@ -154,11 +154,11 @@ fn packed_grid(time: u32, periods: [u16], rows: [Str]) -> List<u8> {
   Legacy.pack(header, [Record { time, cells: sea.cells.map(cell => u32(cell)) }])
 }
 
-fn expect_report(sea: [u8], beach_list: Str, stdout: Str) {
+fn expect_report(sea: [u8], beach_list: Str, stdout: Str, options: Str = "") {
   with_tool(() => {
     write_file("sea", sea)
     write_file("beaches", beach_list)
-    expect run_command("report sea beaches") == CommandResult { stdout }
+    expect run_command("report {options} sea beaches") == CommandResult { stdout }
   })
 }
 
@@ -635,4 +635,184 @@ test "events is what a plain model works out, in any order of grids, with report
     write_file("sea", packed_exactly(season.layout, season.grids))
     expect run_command(command) == outcome
   })
+}
+
+test "a wrap includes its last degree, and the row of 12.0 s" with scenarios {
+  sea = packed_cells(Layout { sectors: 36, periods: [80, 119, 120] }, [
+    (
+      "2027-01-08T06:00:00Z",
+      [
+        (160, 119, 10),
+        (170, 119, 50),
+        (180, 119, 30),
+        (160, 120, 40),
+        (170, 120, 100),
+        (180, 120, 60),
+        (190, 120, 20),
+      ],
+    ),
+  ])
+  beach_list = """
+    Plain: open 40-160
+    Nearly: open 40-160, wrap 19
+    Main Beach: open 40-160, wrap 20
+    """
+  stdout = """
+    2027-01-08T06:00:00Z  Swell 1  Chop  Total
+    Peak direction         170° S
+    Peak period            12.0 s
+    Offshore                  310     0    310
+      Plain                    50     0     50
+      Nearly                  150     0    150
+      Main Beach              210     0    210
+
+    All grids     Swell  Share  Swells arriving  Chop
+    Offshore        310   100%                1     0
+      Main Beach    210    67%                1     0
+      Nearly        150    48%                1     0
+      Plain          50    16%                1     0
+
+    The old unpacker agrees on every cell: 108 in 1 grid.
+
+    """
+  expect_report(sea, beach_list, stdout)
+}
+
+test "each cell wraps by its own period, chop too, and across north" with scenarios {
+  sea = packed_cells(Layout { sectors: 36, periods: [100, 125] }, [
+    (
+      "2027-01-13T13:00:00Z",
+      [
+        (0, 100, 120),
+        (10, 100, 50),
+        (100, 100, 1),
+        (0, 125, 70),
+        (10, 125, 25),
+        (100, 125, 1),
+        (340, 125, 10),
+        (350, 125, 30),
+      ],
+    ),
+  ])
+  beach_list = """
+    Point: wrap 20, open 10-80
+    Corner: open 300-350, wrap 10
+    """
+  stdout = """
+    2027-01-13T13:00:00Z  Swell 1  Chop  Total
+    Peak direction           0° N
+    Peak period            10.0 s
+    Offshore                  305     2    307
+      Point                   175     1    176
+      Corner                  110     0    110
+
+    All grids  Swell  Share  Swells arriving  Chop
+    Offshore     305   100%                1     2
+      Point      175    57%                1     1
+      Corner     110    36%                1     0
+
+    The old unpacker agrees on every cell: 72 in 1 grid.
+
+    """
+  expect_report(sea, beach_list, stdout)
+}
+
+test "a cell counts once, however many arcs wrap to it" with scenarios {
+  sea = packed_grid(1_799_388_000, [120], ["5 20 100 40 10 4 3 2"])
+  beach_list = """
+    Two Gaps: open 30-60, wrap 30, open 120-150
+    Island: open 45-270, wrap 90
+    Slot: open 90, wrap 45
+    """
+  stdout = """
+    All grids   Swell  Share  Swells arriving  Chop
+    Offshore      179   100%                1     5
+      Island      179   100%                1     5
+      Two Gaps    175    97%                1     0
+      Slot        160    89%                1     0
+
+    The old unpacker agrees on every cell: 8 in 1 grid.
+
+    """
+  expect_report(sea, beach_list, stdout, options: "--summary")
+}
+
+test "wrapped energy counts in a beach's times and totals for an event" with scenarios {
+  sea = packed_cells(Layout { sectors: 36, periods: [100, 120] }, [
+    ("2027-01-09T12:00:00Z", [(170, 120, 30), (180, 120, 80)]),
+    ("2027-01-09T13:00:00Z", [(170, 100, 60), (160, 120, 40), (170, 120, 120)]),
+    ("2027-01-09T14:00:00Z", [(160, 100, 70), (170, 100, 50), (170, 120, 20)]),
+  ])
+  beach_list = """
+    Plain: open 40-160
+    Main Beach: open 40-160, wrap 20
+    """
+  stdout = """
+    Event 1: 170° S, 12.0 s                 First                  Peak                  Last  At peak  Total
+    Offshore                 2027-01-09T12:00:00Z  2027-01-09T13:00:00Z  2027-01-09T14:00:00Z      220    470
+      Main Beach             2027-01-09T12:00:00Z  2027-01-09T13:00:00Z  2027-01-09T14:00:00Z      160    360
+      Plain                  2027-01-09T14:00:00Z  2027-01-09T14:00:00Z  2027-01-09T14:00:00Z       70    110
+
+    All events    Events  Shown  Left out  Swell
+    Offshore           1    470         0    470
+      Main Beach       1    360         0    360
+      Plain            1    110         0    110
+
+    The old unpacker agrees on every cell: 216 in 3 grids.
+
+    """
+  expect_events("--least 50", sea, beach_list, CommandResult { stdout })
+}
+
+const keyhole = "Keyhole: open 91-99, wrap 1\n"
+
+test "a beach that only wrapping waves reach is accepted with a row of 12.0 s" with scenarios {
+  sea = packed_cells(Layout { sectors: 36, periods: [100, 120] }, [
+    ("2027-01-08T23:00:00Z", [(90, 100, 60), (90, 120, 100), (100, 120, 40), (110, 120, 10)]),
+  ])
+  stdout = """
+    All grids  Swell  Share  Swells arriving  Chop
+    Offshore     210   100%                1     0
+      Keyhole    140    66%                1     0
+
+    The old unpacker agrees on every cell: 72 in 1 grid.
+
+    """
+  expect_report(sea, keyhole, stdout, options: "--summary")
+}
+
+test "a beach that only wrapping waves reach is refused if every row is shorter" with scenarios {
+  sea = packed_cells(Layout { sectors: 36, periods: [100, 119] }, [
+    ("2027-01-08T22:00:00Z", [(90, 100, 60), (90, 119, 100)]),
+  ])
+  expect_both_refuse(sea, keyhole, refusal_of("Keyhole"))
+}
+
+fn expect_both_refuse(sea: [u8], beach_list: Str, refusal: CommandResult) {
+  with_tool(() => {
+    write_file("sea", sea)
+    write_file("beaches", beach_list)
+    expect run_command("report sea beaches") == refusal
+    expect run_command("events sea beaches") == refusal
+  })
+}
+
+test "a beach with a wrap is refused if it has no open arc, or all is blocked" with scenarios {
+  clauses = each("wrap 90", "blocked 180-200, wrap 90", "open 91-99, wrap 1, blocked 95")
+  expect_both_refuse(easterly(), "Harbour: {clauses}", refusal_of("Harbour"))
+}
+
+test "a wrong wrap, or a second one, is reported with its line" with scenarios {
+  (beach_list, message) = each(
+    (
+      "Point: open 320-80\nMain Beach: open 40-160, wrap 91\n",
+      "expected 'wrap' and whole degrees from 1 to 90",
+    ),
+    (
+      "Point: open 320-80, wrap 10\nMain Beach: wrap 20, open 40-160, wrap 20\n",
+      "a beach can have only one wrap",
+    ),
+  )
+  stderr = "swell: beaches: line 2: {message}\n"
+  expect_both_refuse(easterly(), beach_list, CommandResult { exit_code: 1, stderr })
 }
