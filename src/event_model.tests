@@ -31,7 +31,7 @@ pub fn Season.random(edit rng: Rng) -> Season {
     now += pick(edit rng, [1, 1800, 3600, 3600, gap * 3600 - 1, gap * 3600, gap * 3600 + 1])
   }
 
-  places = model.random_places(edit rng).filter(place => place.is_reached(layout.sectors))
+  places = model.random_places(edit rng).filter(place => place.is_reached(layout))
   Season {
     layout,
     grids,

@@ -7,7 +7,7 @@ import ./samples { sealed }
 import ./swells { Owner }
 
 pub data Clause { kind: Text, from: Int, length: Int }
-pub data Place { name: Text, clauses: List<Clause> }
+pub data Place { name: Text, clauses: List<Clause>, wrap: Int? = none }
 pub data Survey { layout: Layout, grids: List<Grid>, body: List<u8>, places: List<Place> }
 
 pub const offshore = Place {
@@ -19,10 +19,10 @@ pub fn pick(edit rng: Rng, choices: [Int]) -> Int { choices[rng.below(choices.si
 
 // Makes up some grids and beaches. It packs the grids itself, so that no cell is rounded.
 pub fn Survey.random(edit rng: Rng) -> Survey {
-  periods: List<u16> = [69, 70, 95, 130]
+  periods: List<u16> = [69, 70, 95, 119, 120, 130]
   layout = Layout {
     sectors: pick(edit rng, [1, 5, 8, 12, 24]),
-    periods: periods[..1 + rng.below(4)],
+    periods: periods[..pick(edit rng, [1, 2, 3, 4, 5, 5, 6, 6])],
   }
 
   var body = List<u8>(), grids = List<Grid>()
@@ -45,6 +45,7 @@ pub fn random_places(edit rng: Rng) -> List<Place> {
   List.filled_by(1 + rng.below(4), number => Place {
     name: "Beach{9 - number}",
     clauses: List.filled_by(1 + rng.below(4), _ => random_clause(edit rng)),
+    wrap: if rng.below(2) == 0 { 1 + rng.below(90) } else { none },
   })
 }
 
@@ -78,7 +79,8 @@ pub fn listing(places: [Place]) -> Text {
   places
     .map(place => {
       arcs = place.clauses.map(arc => "{arc.kind} {arc.from}-{(arc.from + arc.length) % 360}")
-      "{place.name}: {arcs.join(", ")}\n"
+      wrap = if place.wrap is some(degrees) { ", wrap {degrees}" } else { "" }
+      "{place.name}: {arcs.join(", ")}{wrap}\n"
     })
     .join("")
 }
@@ -87,22 +89,28 @@ fn Place.lists(self, kind: Str, degree: Int) -> Bool {
   @clauses.any(arc => arc.kind == kind and (degree - arc.from).floor_mod(360) <= arc.length)
 }
 
-fn Place.admits(self, sectors: Int, sector: Int) -> Bool {
-  width = 360 / sectors
+fn Place.admits(self, layout: Layout, cell: Int) -> Bool {
+  sector = cell % layout.sectors
+  width = 360 / layout.sectors
   for offset in -(width / 2)..=width / 2 {
     if @lists("blocked", sector * width + offset) { return false }
   }
 
-  @lists("open", sector * width)
+  bend = if layout.periods[cell / layout.sectors] < 120 { 0 } else { @wrap else 0 }
+  for offset in -bend..=bend {
+    if @lists("open", sector * width + offset) { return true }
+  }
+
+  false
 }
 
-pub fn Place.is_reached(self, sectors: Int) -> Bool {
-  List.filled_by(sectors, sector => @admits(sectors, sector)).has(true)
+pub fn Place.is_reached(self, layout: Layout) -> Bool {
+  List.filled_by(layout.periods.size * layout.sectors, cell => @admits(layout, cell)).has(true)
 }
 
 // Opens the first place that no sector reaches to north alone, and returns its name.
 pub fn Survey.mend_unreached(edit self) -> Text? {
-  at = try @places.find_where(place => not place.is_reached(@layout.sectors))
+  at = try @places.find_where(place => not place.is_reached(@layout))
   @places[at].clauses = [Clause { kind: "open", from: 0, length: 0 }]
   @places[at].name
 }
@@ -114,8 +122,7 @@ pub fn Place.energies(self, sea: Grid) -> List<Int> {
   owners.map(owner => {
     var sum = 0
     for cell, energy in sea.cells {
-      sector = cell % sea.layout.sectors
-      if division.owners[cell] == owner and @admits(sea.layout.sectors, sector) { sum += energy }
+      if division.owners[cell] == owner and @admits(sea.layout, cell) { sum += energy }
     }
 
     sum
