@@ -3,6 +3,7 @@
 set -eu
 
 printf 'Open: open 0-360\nSlit: open 0-360, blocked 16-4\n' > beaches
+printf 'Bent: open 10-25, wrap 40, blocked 26-34\n' >> beaches
 printf 'Open: open 0-360\nShut: open 0-360, blocked 0-360\n' > mistaken
 
 # Writes sea.txt with $1 grids of $2 sectors by $3 rows. $4 is the energy in grid g, row r, sector s.
@@ -22,10 +23,12 @@ make_sea() {
 # The swell plus the chop on one line of the summary.
 reported() { tr -d , < report | awk -v name="$1" '$1 == name { printf "%.0f", $2 + $5 }'; }
 
-# The energy in sea.txt's sectors whose middles are from $1 to $2 degrees.
+# The energy in sea.txt's sectors whose middles are from $1 to $2 degrees, in the rows of $3
+# seconds or longer if that's given.
 energy_from() {
-  awk -v from="$1" -v to="$2" '
-    /^[0-9]/ {
+  awk -v from="$1" -v to="$2" -v shortest="${3:-0}" '
+    /^grid/ { period = 7 }
+    /^[0-9]/ && period++ >= shortest {
       for (s = 0; s < NF; s++) if (s * 360 / NF >= from && s * 360 / NF <= to) sum += $(s + 1)
     }
     END { printf "%.0f", sum }' sea.txt
@@ -48,7 +51,7 @@ check_events() {
   "$PROGRAM" pack hourly.txt > hourly.swg
   "$PROGRAM" events --gap 240 hourly.swg beaches > events
   [ "$(grep -c '^Event ' events)" = "$1" ]
-  [ "$(tail -n 5 events | awk 'NF == 5 { print $1, $5 }')" \
+  [ "$(tail -n 6 events | awk 'NF == 5 { print $1, $5 }')" \
     = "$(awk 'NF == 5 { print $1, $2 }' report)" ]
 }
 
@@ -64,6 +67,8 @@ check_sea() {
   [ "$(reported Offshore)" = "$total" ]
   [ "$(reported Open)" = "$total" ]
   [ "$(reported Slit)" = "$(energy_from 5 15)" ]
+  wrapped=$(($(energy_from 330 359 12) + $(energy_from 0 9 12) + $(energy_from 35 65 12)))
+  [ "$(reported Bent)" = "$(($(energy_from 10 25) + wrapped))" ]
   [ "$(tr -d , < report | awk '$1 == "Offshore" { print $4 }')" = "$1" ]
 
   code=0
