@@ -161,8 +161,13 @@ pub fn Exposure.arriving(self, sea: Grid) -> List<Energy> {
     if is_blocked(@beach, @layout.sectors, cell % @layout.sectors) { energy == 0 }
   }
 
-  List.filled_by(sea.cells.size, cell => {
-    (row, sector) = (cell / @layout.sectors, cell % @layout.sectors)
-    if @admitted[sector].includes(sea.layout.periods[row]) { sea.cells[cell] } else { 0 }
-  })
+  var energies: List<Energy> = List.filled(sea.cells.size, 0)
+  for row, tenths in sea.layout.periods {
+    for sector, waves in @admitted {
+      cell = row * @layout.sectors + sector
+      if waves.includes(tenths) { energies[cell] = sea.cells[cell] }
+    }
+  }
+
+  energies
 }
