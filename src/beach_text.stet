@@ -11,39 +11,49 @@ spec fn is_written_as(arc: Arc, ends: [u8]) -> Bool {
   parsed_int(ends[..dash]) == arc.from and parsed_int(ends[dash + 1..]) == arc.to
 }
 
-// Each clause after the colon is understood, and is kept as the kind that it says.
+// The clause is understood, and is kept as the kind that it says.
+spec fn keeps(beach: Beach, clause: [u8]) -> Bool {
+  match clause.word_list() {
+    ["open", ends] => any arc in beach.open { is_written_as(arc, ends) }
+    ["blocked", ends] => any arc in beach.blocked { is_written_as(arc, ends) }
+    ["wrap", degrees] => beach.wrap is some(wrap) and parsed_int(degrees) == wrap
+    else => false
+  }
+}
+
 spec fn keeps_every_clause(line: Str, beach: Beach) -> Bool {
-  line.cut(':').1 is some(clauses) and every clause in clauses.parts(',') {
-    match clause.word_list() {
-      ["open", ends] => any arc in beach.open { is_written_as(arc, ends) }
-      ["blocked", ends] => any arc in beach.blocked { is_written_as(arc, ends) }
-      ["wrap", degrees] => beach.wrap is some(wrap) and parsed_int(degrees) == wrap
-      else => false
-    }
-  }
+  line.cut(':').1 is some(clauses) and every clause in clauses.parts(',') { keeps(beach, clause) }
 }
 
-spec fn lists(clauses: [u8], kind: [u8], arc: Arc) -> Bool {
-  any clause in clauses.parts(',') {
-    clause.word_list() is [word, ends] and word == kind and is_written_as(arc, ends)
-  }
+spec fn lists(clause: [u8], kind: [u8], arc: Arc) -> Bool {
+  clause.word_list() is [word, ends] and word == kind and is_written_as(arc, ends)
 }
 
-spec fn has_wrap(clauses: [u8]) -> Bool {
-  any clause in clauses.parts(',') { clause.word_list() is ["wrap", _] }
-}
-
-spec fn makes_up_nothing(line: Str, beach: Beach) -> Bool {
+spec fn makes_up_no_arc(line: Str, beach: Beach) -> Bool {
   line.cut(':').1 is some(clauses)
-    and (beach.wrap is none or has_wrap(clauses))
-    and (every arc in beach.open { lists(clauses, "open", arc) })
-    and every arc in beach.blocked { lists(clauses, "blocked", arc) }
+    and (every arc in beach.open {
+      any clause in clauses.parts(',') { lists(clause, "open", arc) }
+    })
+    and every arc in beach.blocked {
+      any clause in clauses.parts(',') { lists(clause, "blocked", arc) }
+    }
+}
+
+spec fn is_wrap(clause: [u8]) -> Bool { clause.word_list() is ["wrap", _] }
+
+// No wrap is made up, and none is written twice.
+spec fn has_as_many_wraps(line: Str, beach: Beach) -> Bool {
+  line.cut(':').1 is some(clauses)
+    and clauses.parts(',').count(clause => is_wrap(clause))
+      == if beach.wrap is none { 0 } else { 1 }
 }
 
 pub fn parse(text: Str) -> List<Beach> {
   claim if succeeds {
     result.size == content_lines(text).size and every at, line in content_lines(text) {
-      keeps_every_clause(line.text, result[at]) and makes_up_nothing(line.text, result[at])
+      keeps_every_clause(line.text, result[at])
+        and makes_up_no_arc(line.text, result[at])
+        and has_as_many_wraps(line.text, result[at])
     }
   }
 
@@ -74,26 +84,49 @@ fn name_key(name: Str) -> Text {
 
 fn parse_beach(line: Line) -> Beach {
   claim if succeeds {
-    keeps_every_clause(line.text, result) and makes_up_nothing(line.text, result)
+    keeps_every_clause(line.text, result)
+      and makes_up_no_arc(line.text, result)
+      and has_as_many_wraps(line.text, result)
   }
 
   // Cutting at the first colon means that no arc can be lost as part of a name.
   (name, some(clauses)) = line.text.cut(':') else fail line.mistake("expected a name and a colon")
   if name.is_blank() { fail line.mistake("a beach needs a name") }
 
-  var open = List<Arc>(), blocked = List<Arc>(), wrap: Wrap? = none
-  for clause in clauses.split(',') {
-    match clause.words().list() {
-      ["open", ends] if parse_arc(ends) is some(arc) => open.push(arc)
-      ["blocked", ends] if parse_arc(ends) is some(arc) => blocked.push(arc)
-      ["wrap", ..] if wrap is not none => fail line.mistake("a beach can have only one wrap")
-      ["wrap", degrees] if parse_wrap(degrees) is some(parsed) => wrap = parsed
-      ["wrap", ..] => fail line.mistake("expected 'wrap' and whole degrees from 1 to 90")
-      else => fail line.mistake("expected 'open' or 'blocked' and an arc like 350-20, in 0 to 360")
+  var beach = Beach { name: name.trim(), open: [], blocked: [] }
+  for clause in clauses.split(',') { add_clause(edit beach, clause, line) }
+  beach
+}
+
+fn add_clause(edit beach: Beach, clause: Str, line: Line) {
+  claim if succeeds { keeps(beach, clause) }
+
+  // It loses nothing, and adds only what the clause says.
+  claim every earlier: List<u8> {
+    if keeps(old beach, earlier) { keeps(beach, earlier) }
+  }
+
+  claim every arc in beach.open { (old beach).open.has(arc) or lists(clause, "open", arc) }
+  claim every arc in beach.blocked {
+    (old beach).blocked.has(arc) or lists(clause, "blocked", arc)
+  }
+
+  claim if succeeds {
+    if is_wrap(clause) {
+      (old beach).wrap is none and beach.wrap is not none
+    } else {
+      beach.wrap == (old beach).wrap
     }
   }
 
-  Beach { name: name.trim(), open, blocked, wrap }
+  match clause.words().list() {
+    ["open", ends] if parse_arc(ends) is some(arc) => beach.open.push(arc)
+    ["blocked", ends] if parse_arc(ends) is some(arc) => beach.blocked.push(arc)
+    ["wrap", ..] if beach.wrap is not none => fail line.mistake("a beach can have only one wrap")
+    ["wrap", degrees] if parse_wrap(degrees) is some(wrap) => beach.wrap = wrap
+    ["wrap", ..] => fail line.mistake("expected 'wrap' and whole degrees from 1 to 90")
+    else => fail line.mistake("expected 'open' or 'blocked' and an arc like 350-20, in 0 to 360")
+  }
 }
 
 // Reads "350-20", or a single bearing such as "90".

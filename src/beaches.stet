@@ -148,6 +148,14 @@ pub fn Exposure.new(beach: Beach, layout: Layout) -> Exposure {
   Exposure { beach, layout, admitted }
 }
 
+// `energies` has what the beach gets from the first `done` cells, and zeros after them.
+spec fn Exposure.has_arrived(self, sea: Grid, energies: [Energy], done: Int) -> Bool {
+  energies.size == sea.cells.size and every cell, energy in energies {
+    energy
+      == if cell < done and cell_reaches(@beach, sea.layout, cell) { sea.cells[cell] } else { 0 }
+  }
+}
+
 // Returns the energy that the beach gets from each cell.
 pub fn Exposure.arriving(self, sea: Grid) -> List<Energy> {
   require sea.layout.sectors == @layout.sectors
@@ -163,8 +171,14 @@ pub fn Exposure.arriving(self, sea: Grid) -> List<Energy> {
 
   var energies: List<Energy> = List.filled(sea.cells.size, 0)
   for row, tenths in sea.layout.periods {
+    invariant @has_arrived(sea, energies, row * @layout.sectors)
+
     for sector, waves in @admitted {
+      invariant @has_arrived(sea, energies, row * @layout.sectors + sector)
+
       cell = row * @layout.sectors + sector
+      prove cell / @layout.sectors == row and cell % @layout.sectors == sector
+      prove waves.includes(tenths) == cell_reaches(@beach, sea.layout, cell)
       if waves.includes(tenths) { energies[cell] = sea.cells[cell] }
     }
   }
