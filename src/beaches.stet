@@ -148,6 +148,15 @@ pub fn Exposure.new(beach: Beach, layout: Layout) -> Exposure {
   Exposure { beach, layout, admitted }
 }
 
+// Adding a wrap never gets a beach refused, and never saves one that has no open arc.
+pub proof fn refusals_with_a_wrap(plain: Beach, wrap: Wrap, layout: Layout) {
+  require plain.wrap is none
+
+  spec wrapped = Beach { ..plain, wrap }
+  claim if is_reachable(plain, layout) { is_reachable(wrapped, layout) }
+  claim if plain.open.is_empty() { not is_reachable(wrapped, layout) }
+}
+
 // `energies` has what the beach gets from the first `done` cells, and zeros after them.
 spec fn Exposure.has_arrived(self, sea: Grid, energies: [Energy], done: Int) -> Bool {
   energies.size == sea.cells.size and every cell, energy in energies {
@@ -167,6 +176,16 @@ pub fn Exposure.arriving(self, sea: Grid) -> List<Energy> {
   // A beach gets no energy from directions listed as blocked.
   claim every cell, energy in result {
     if is_blocked(@beach, @layout.sectors, cell % @layout.sectors) { energy == 0 }
+  }
+
+  // Without a wrap, it gets just its open sectors that aren't blocked, whatever the period.
+  claim if @beach.wrap is none {
+    every cell, energy in result {
+      sector = cell % @layout.sectors
+      is_clear = is_open(@beach, sector * (360 / @layout.sectors))
+        and not is_blocked(@beach, @layout.sectors, sector)
+      energy == if is_clear { sea.cells[cell] } else { 0 }
+    }
   }
 
   var energies: List<Energy> = List.filled(sea.cells.size, 0)
