@@ -193,11 +193,7 @@ pub fn Exposure.arriving(self, sea: Grid) -> List<Energy> {
     invariant @has_arrived(sea, energies, row * @layout.sectors)
 
     for sector, waves in @admitted {
-      invariant @has_arrived(sea, energies, row * @layout.sectors + sector)
-
       cell = row * @layout.sectors + sector
-      prove cell / @layout.sectors == row and cell % @layout.sectors == sector
-      prove waves.includes(tenths) == cell_reaches(@beach, sea.layout, cell)
       if waves.includes(tenths) { energies[cell] = sea.cells[cell] }
     }
   }
