@@ -46,12 +46,29 @@ The list of beaches has a line for each, with one or more open or blocked arcs:
 
 Directions are whole degrees that the waves come from. An arc runs clockwise, includes both ends and
 may cross north, as `320-80` does. A beach gets all of a sector's energy if the sector's middle is
-open and no part of it is blocked. Otherwise it gets none.
+open and no part of it is blocked. Otherwise it gets none, apart from long waves that wrap in.
 
 `report` refuses a list with a beach that none of the file's sectors can reach, even with `--summary`
 or a file that has no grids. It names the first such beach, prints no results and exits with 1.
 `Harbour: blocked 180-360` is one, since it has no open arc, and with 36 sectors so is
 `Keyhole: open 91-99`. A beach whose sectors just happen to be empty is shown 0.
+
+**Wrapping.** Long waves bend as they near the shore. To allow for that, a line may have one `wrap`,
+anywhere among its arcs, with a whole number of degrees from 1 to 90:
+
+    Main Beach: open 40-160, blocked 85-95, wrap 20
+
+In rows of 12.0 s or longer, the beach then also gets each sector whose middle is at most that far
+beyond either end of an open arc, across north too. What's blocked stays blocked. So apart from its
+blocked arc, this beach gets long waves from 20° to 180°, and shorter ones from 40° to 160°. In the
+example above, that raises its Swell from 3,135 to 6,692.
+- Each cell goes by its own row's period, whatever its swell's peak period, and chop wraps too. A cell
+  counts once, however many arcs bring it in. This holds for all of the beach's figures, in `report`
+  and in `events`.
+- A beach that only wrapping waves can reach is refused as above, unless the file has a row of 12.0 s
+  or longer. One with no open arc is always refused.
+- Any other value, a missing one or a second wrap is a mistake in the list. Its line is named, no
+  results are printed, and the exit code is 1.
 
 ## Swells and chop
 - Background cells are chop. A cell is background when its energy, less that of the grid's weakest
@@ -125,6 +142,7 @@ Left out is the rest of its swell energy, and Swell is the two together, the sam
 - A blocked degree shuts its whole sector, even on the very edge, since a grid can't say where in a
   sector its energy came from. This can understate a beach. With 36 sectors, `blocked 95-120` shuts
   the sector at 90°, and `blocked 96-120` doesn't.
+- Wrapped energy isn't weakened, however far it has bent, so a wrap can overstate a beach.
 - A flat-topped swell's direction is that of one of its strongest cells, which may be at the top's
   edge: a top from 330° to 30° can be shown as 30°. No energy depends on this.
 - The packed format rounds the cells of any row with one over 255. Its checksum is a CRC-32, which
@@ -162,12 +180,18 @@ These hold for every file and every beach. They don't promise that a command fin
   tested.
 
 **Beaches.**
-- A beach has just the open and blocked arcs that are written after the colon on its line, or the
-  list is refused. Splitting the file into lines, and that a good list is accepted, are only tested.
-- A beach gets nothing from a sector that has a blocked degree in it. It gets exactly the energy of
-  its other open sectors, in each grid and over the whole file.
-- Every beach in a report has at least one of the file's sectors that it can get energy from, and no
-  beach that has one is called unreachable. The refusal's message and exit code are only tested.
+- A beach has just the arcs and the wrap that are written after the colon on its line, or the list is
+  refused, as it is if a line has two wraps. Splitting the file into lines, a wrap's limits of 1 and
+  90, and that a good list is accepted, are only tested.
+- A beach gets nothing from a sector that has a blocked degree in it, even with a wrap. Of the other
+  sectors, it gets exactly the energy of those that are open, and of the rows of 12.0 s or longer in
+  those within its wrap, if it has one. That holds in each grid and over the whole file.
+- In any grid, adding a wrap never lowers a beach's part of a swell or of the chop, and never takes it
+  above Offshore's. The swells, Offshore's figures and the other beaches' stay as they were. That the
+  swells go to the same events is only tested.
+- Every beach in a report has at least one of the file's sectors that it can get energy from, in one
+  of the file's rows, and no beach that has one is called unreachable. So adding a wrap never makes a
+  beach unreachable. The refusal's message and exit code are only tested.
 
 **The report.**
 - Each grid's table is made from that grid's own figures. Each energy is in its own row and column,

@@ -53,6 +53,9 @@ expect_text out 'agrees on every cell: 384 in 2 grids'
 expect_exit 0 "$PROGRAM" events --gap 24 --least 1000 buoy.swg "$project/examples/beaches.txt"
 expect_text out 'Offshore                   2027-01-05T06:00:00Z  2027-01-05T06:00:00Z  2027-01-06T06:00:00Z    4,268  5,297'
 expect_text out '  Main Beach             2   3,126         9   3,135'
+echo 'Main Beach: open 40-160, blocked 85-95, wrap 20' > wrapped.txt
+expect_exit 0 "$PROGRAM" report buoy.swg wrapped.txt
+expect_text out '  Main Beach   6,692    56%                4   286'
 
 if [ -w /dev/full ]; then
   expect_exit 3 sh -c '"$PROGRAM" pack sea.txt > /dev/full'
