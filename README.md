@@ -149,14 +149,16 @@ Left out is the rest of its swell energy, and Swell is the two together, the sam
   guards against accidents, but not against a file that's changed on purpose.
 
 ## What's proved
-These hold for every file and every beach. They don't promise that a command finishes.
+These hold for every file and every beach. They don't promise that a command finishes. For the tables
+of `report` and `events`, they stop at the text of each entry: lining the entries up and printing
+them are only tested. So are all messages and exit codes.
 
 **Unpacking.** src/format.stet restates FORMAT.md for these proofs.
 - The new unpacker reads exactly the times and cells that the format gives, and accepts a file just
   when it follows the format.
 - A good file with any one byte changed is refused. Wider damage is refused if it breaks the checksum
-  or the format, so about one random change in four billion could pass the checksum, and a change
-  that's made on purpose can.
+  or the format. About one random change in four billion passes the checksum, and a change that's
+  made on purpose can too.
 
 **The check against the old unpacker.**
 - A file only passes if the old unpacker was given the same bytes, and read the same layout, the same
@@ -167,10 +169,12 @@ These hold for every file and every beach. They don't promise that a command fin
 **Swells.**
 - Each cell with energy belongs to exactly one swell or to chop. Each of those has the energy of its
   own cells, and together they add up to the grid's total.
-- North doesn't cut a swell. Two cells above the background that touch, across north or anywhere else,
-  are in one mound unless the weaker is under three quarters of both mounds' peaks. A cell above the
-  background that has stronger neighbours is in the mound of the strongest, or of one that ties for
-  that, across north too. No swell's peak has a stronger neighbour.
+- North doesn't cut a swell, since cells on either side of it are neighbours like any others:
+  - Two neighbours above the background are in one mound, unless the weaker is under three quarters
+    of both mounds' peaks.
+  - A cell above the background that has a stronger neighbour is in the same mound as its strongest
+    neighbour, or one of them if they tie.
+  - No swell's peak has a stronger neighbour.
 - Separate mounds stay apart. From each cell above the background, there's a way to its mound's peak
   that never goes into the background, or under three quarters of that cell's energy.
 - The limits of 1%, 7 seconds and 2% are the ones above. Each mound that meets them is one whole
@@ -180,18 +184,18 @@ These hold for every file and every beach. They don't promise that a command fin
   tested.
 
 **Beaches.**
-- A beach has just the arcs and the wrap that are written after the colon on its line, or the list is
-  refused, as it is if a line has two wraps. Splitting the file into lines, a wrap's limits of 1 and
-  90, and that a good list is accepted, are only tested.
-- A beach gets nothing from a sector that has a blocked degree in it, even with a wrap. Of the other
-  sectors, it gets exactly the energy of those that are open, and of the rows of 12.0 s or longer in
-  those within its wrap, if it has one. That holds in each grid and over the whole file.
+- If a list is accepted, each beach has just the arcs and the wrap that are written on its line. A
+  line with two wraps is refused. Telling the beaches' lines from comments and from each other is only
+  tested, as are a wrap's limits of 1 and 90, and that a good list is accepted.
+- A beach gets nothing from a sector that has a blocked degree in it, even with a wrap. Otherwise it
+  gets all the energy of its open sectors, the waves of 12.0 s or longer within its wrap, and no more.
+  That holds in each grid and over the whole file.
 - In any grid, adding a wrap never lowers a beach's part of a swell or of the chop, and never takes it
   above Offshore's. The swells, Offshore's figures and the other beaches' stay as they were. That the
   swells go to the same events is only tested.
-- Every beach in a report has at least one of the file's sectors that it can get energy from, in one
-  of the file's rows, and no beach that has one is called unreachable. So adding a wrap never makes a
-  beach unreachable. The refusal's message and exit code are only tested.
+- A beach is found unreachable just when none of the file's sectors can reach it, at any of the file's
+  periods. So adding a wrap never makes a beach unreachable. `report` never shows such a beach. That
+  `events` refuses the same beaches is only tested.
 
 **The report.**
 - Each grid's table is made from that grid's own figures. Each energy is in its own row and column,
@@ -199,31 +203,32 @@ These hold for every file and every beach. They don't promise that a command fin
 - Each grid adds its swell energy, its chop and its count of arriving swells to the summary, whose
   offshore swell and chop add up to all the file's cells. Beaches are ranked by swell, and those that
   tie stay in order.
-- The proofs stop at the text of each entry. Lining the entries up and printing them are only tested.
 
 **Events.**
 - Every swell is in exactly one event, with the peak and the energies that `report` gives it. So a
   beach gets nothing from a blocked direction here either. Whatever the options, the events add up to
   the same swell energy as `report`'s summary, offshore and at each beach.
-- Sorting gives the same run of grids, whatever their order in the file. It fails just when two have
-  the same time, and gives the earliest such time, and `events` then prints no results. That the
-  printed text is the same for any order is only tested, as are the refusal's message and exit code.
-- Each swell goes to the event that the four rules give, or begins the next if they give none. That a
-  grid's swells are taken in the order of their numbers is only tested.
+- The grids are put in the same order of time, whatever their order in the file. That the printed
+  text is then the same is only tested.
+- If two grids have the same time, `events` finds the earliest such time and prints no results. It
+  never finds a repeat where there's none.
+- Each swell goes to the event that the four rules give, or begins the next if they give none. That's
+  proved for one swell at a time. It's only tested that the rules are given your `--gap`, the file's
+  sectors and periods, and each grid's swells in the order of their numbers.
 - An event has a row just where it reaches `--least`. Each row's First, Peak, Last, At peak and Total
   are as above, and so are the closing table's figures, and the order of the beaches in both.
-- Each energy and count is in its own row and column. Only tested are the times' text and columns, the
-  headings, that each table is printed in its turn with the given `--least`, and reading the options.
+  That the tables are given your `--least` is only tested.
+- Each energy and count is in its own row and column. The times' text and columns, the headings and
+  the order of the tables are only tested.
 
 ## What's checked on every run
 That the old unpacker reads the same cells as the new one. Nothing is proved about the C.
 
 ## What's only tested
 Besides the parts named above: the C packer and unpacker, and the code that calls them; reading the
-files; that the check passes when the unpackers agree; reading and writing grids as text; which kind
-of damage a message names; beaches' names, and refusing one that's listed twice; that turning a sea
-leaves its swells and chop the same; the times, compass points, shares and headings in the report; and
-exit codes.
+files and the options; that the check passes when the unpackers agree; reading and writing grids as
+text; beaches' names, and refusing one that's listed twice; that turning a sea leaves its swells and
+chop the same; and the times, compass points, shares and headings in the report.
 
 The mounds are compared with a plain search by flooding and climbing, and all that `report` and
 `events` print with plain models (src/model.tests and src/event_model.tests), on made-up seas.
