@@ -66,3 +66,53 @@ These follow README.md or NOTES.md, but could mislead a user. I ran each.
   the short one is shown as newly arriving.
 - **Should a beach's name be able to begin with `#`?** `#1 Beach: open 40-160` is a comment, so that
   beach is left out with no warning.
+
+## 2027-01-08, a second review, of 14472ee
+No new bug. The code hasn't changed since the review above, so I looked where it didn't.
+
+**What I tried,** on the built program unless it says otherwise:
+- 30,000 grids full of ties, with 1 to 36 sectors and passes on either side of three quarters. Their
+  peaks agreed with a search by flooding, their totals agreed in each sector, and turning them changed
+  no offshore energy. Also the numbering of equal swells, and noisy swells that last three days.
+- A scratch build whose old unpacker is off by one in a later grid. `unpack`, `report` and `events`
+  each name the cell, print no results and exit with 4.
+- The old C alone, with address and undefined-behaviour checks, on 100,000 grids and a damaged copy of
+  each. No fault.
+- The C's process killed during a run (a message, no results and exit code 101), main.foreign missing
+  (a message and 2), closed standard streams, slow named pipes, and a file overwritten under eight runs.
+- A time on every day from 1970 to 2106, a leap second, an offset of +10:30, all 360 bearings' compass
+  points, and names with control or wide characters.
+- A packed file of 4.4 GB, which passes the check in 75 s. Calm and sparse grids of 360 by 255 cells.
+  Ten years of hourly grids with 30 swells each take `events` 3 s and 509 MB, within README.md's figures.
+
+### For the owner to decide
+Nothing in README.md or NOTES.md rules these out, but they could mislead a user. I ran each.
+- **Should `report` warn of a grid that's there twice?** Repeat the last grid of examples/buoy.txt, as
+  overlapping downloads would. Lighthouse Point goes from second, with 4,428, to first, with 8,634,
+  and there's no warning. NOTES.md has `events` refuse a repeated time.
+- **Should a text file that ends partway through a line be accepted?** If a last row of `0 100 0 250`
+  is cut to `0 100 0 25`, `pack` stores the 25 under a good checksum. A list that's cut after
+  `Main Beach: open 40-160` loses its block, and the example's 3,135 becomes 3,689. The only sign is
+  the missing line ending, which a file that's typed by hand may lack too.
+- **Should the packer's rounding be able to turn a whole swell into chop?** With 1,782 at 6 s and 1,787
+  at 8 s in one sector, the peak is at 8 s. The rows get different scales, so they're stored as 1,785
+  and 1,784, and all 3,569 is chop. It takes a near tie on either side of 7 s.
+- **Should chop elsewhere decide who gets a flat valley floor?** With the grid below,
+  `East: open 80-100` gets 60 of chop and no swell. Make the first row `0 0 0 1 0 0 0 0`, which touches
+  neither mound, and it gets 60 of swell and no chop. NOTES.md allows either answer. It resembles
+  bug 1 above, but moves energy in `report`. One such unit changed the offshore swell in none of 3,000
+  smooth seas.
+
+      sectors 8
+      periods 4 5 6 8
+      grid 2027-01-05T06:00:00Z
+      0 0 0 0 0 0 0 0
+      0 0 0 0 0 0 0 0
+      200 0 0 0 0 0 0 0
+      0 60 60 60 200 0 0 0
+
+- **Should a broad swell become a new event when its peak moves across its top?** With 12 sectors,
+  `199 190 200` from 330° to 30°, and `200 190 199` an hour later, are two events of 589. That follows
+  the four rules and has no tie, so it will remain when bug 1 is fixed.
+- **Should `events` say when the grids are further apart than the gap?** If a buoy reports every six
+  hours and one grid is a second late, an unchanged swell begins a new event there, with no warning.
