@@ -816,3 +816,65 @@ test "a wrong wrap, or a second one, is reported with its line" with scenarios {
   stderr = "swell: beaches: line 2: {message}\n"
   expect_both_refuse(easterly(), beach_list, CommandResult { exit_code: 1, stderr })
 }
+
+test "long waves don't wrap from a blocked end, but do from any other" with scenarios {
+  sea = packed_cells(Layout { sectors: 36, periods: [120] }, [
+    (
+      "2027-01-10T07:00:00Z",
+      [(190, 120, 100), (200, 120, 80), (330, 120, 20), (340, 120, 30), (350, 120, 40)],
+    ),
+  ])
+  beach_list = """
+    Headland: open 0-180, blocked 130-180, wrap 20
+    Island: open 0-180, blocked 130-179, wrap 20
+    Reef: open 0-180, blocked 190, wrap 20
+    Jetty: open 0-180, blocked 360, wrap 20
+    Two Arcs: open 0-180, open 220-260, blocked 130-180, wrap 20
+    """
+  stdout = """
+    2027-01-10T07:00:00Z  Swell 1  Swell 2  Chop  Total
+    Peak direction         190° S   350° N
+    Peak period            12.0 s   12.0 s
+    Offshore                  180       90     0    270
+      Headland                  0       70     0     70
+      Island                  180       70     0    250
+      Reef                     80       70     0    150
+      Jetty                   180        0     0    180
+      Two Arcs                 80       70     0    150
+
+    All grids   Swell  Share  Swells arriving  Chop
+    Offshore      270   100%                2     0
+      Island      250    92%                2     0
+      Jetty       180    66%                1     0
+      Reef        150    55%                2     0
+      Two Arcs    150    55%                2     0
+      Headland     70    25%                1     0
+
+    The old unpacker agrees on every cell: 36 in 1 grid.
+
+    """
+  expect_report(sea, beach_list, stdout)
+}
+
+test "a narrow arc's clear end doesn't wrap back past its blocked one" with scenarios {
+  sea = packed_grid(1_799_427_600, [120], ["{"0 ".repeat(7)}20 30 40 50 60 70 80{" 0".repeat(22)}"])
+  stdout = """
+    Event 1: 130° SE, 12.0 s                 First                  Peak                  Last  At peak  Total
+    Offshore                  2027-01-08T17:00:00Z  2027-01-08T17:00:00Z  2027-01-08T17:00:00Z      350    350
+      Nook                    2027-01-08T17:00:00Z  2027-01-08T17:00:00Z  2027-01-08T17:00:00Z      140    140
+
+    All events  Events  Shown  Left out  Swell
+    Offshore         1    350         0    350
+      Nook           1    140         0    140
+
+    The old unpacker agrees on every cell: 36 in 1 grid.
+
+    """
+  expect_events("", sea, "Nook: open 100-110, blocked 110, wrap 30\n", CommandResult { stdout })
+}
+
+test "a beach whose open arc is blocked from end to end is refused, even with a wrap"
+    with scenarios {
+  beach_list = "Main Beach: open 40-160\nCove: open 100-120, blocked 100-120, wrap 30\n"
+  expect_both_refuse(easterly(), beach_list, refusal_of("Cove"))
+}
