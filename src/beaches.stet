@@ -25,6 +25,10 @@ spec fn lists(arc: Arc, degree: Int) -> Bool {
 
 spec fn degrees_apart(a: Int, b: Int) -> Int { min((a - b).abs(), 360 - (a - b).abs()) }
 
+spec fn degrees_clockwise(a: Int, b: Int) -> Int {
+  if a <= b { b - a } else { b + 360 - a }
+}
+
 spec fn covers(sectors: Sectors, sector: Int, degree: Int) -> Bool {
   width = 360 / sectors
   2 * degrees_apart(degree, sector * width) <= width
@@ -36,13 +40,19 @@ pub spec fn is_blocked(beach: Beach, sectors: Sectors, sector: Int) -> Bool {
   }
 }
 
-spec fn is_open(beach: Beach, degree: Int) -> Bool {
-  any arc in beach.open { lists(arc, degree) or (degree == 0 and lists(arc, 360)) }
+spec fn is_in(arcs: [Arc], degree: Int) -> Bool {
+  any arc in arcs {
+    if degree == 0 or degree == 360 { lists(arc, 0) or lists(arc, 360) } else { lists(arc, degree) }
+  }
 }
 
+spec fn is_open(beach: Beach, degree: Int) -> Bool { is_in(beach.open, degree) }
+
+// A wrap runs outwards from each end that isn't blocked.
 spec fn is_within_wrap(beach: Beach, degree: Int) -> Bool {
   beach.wrap is some(wrap) and any arc in beach.open {
-    degrees_apart(degree, arc.from) <= wrap or degrees_apart(degree, arc.to) <= wrap
+    (degrees_clockwise(degree, arc.from) <= wrap and not is_in(beach.blocked, arc.from))
+      or (degrees_clockwise(arc.to, degree) <= wrap and not is_in(beach.blocked, arc.to))
   }
 }
 
@@ -176,6 +186,18 @@ pub fn Exposure.arriving(self, sea: Grid) -> List<Energy> {
   // A beach gets no energy from directions listed as blocked.
   claim every cell, energy in result {
     if is_blocked(@beach, @layout.sectors, cell % @layout.sectors) { energy == 0 }
+  }
+
+  // Nor does it get any by wrapping from a blocked end: what isn't open is near a clear end.
+  claim every cell, energy in result {
+    middle = cell % @layout.sectors * (360 / @layout.sectors)
+    if energy > 0 and not is_open(@beach, middle) {
+      any arc in @beach.open {
+        any end in [arc.from, arc.to] {
+          degrees_apart(middle, end) <= (@beach.wrap else 0) and not is_in(@beach.blocked, end)
+        }
+      }
+    }
   }
 
   // Without a wrap, it gets just its open sectors that aren't blocked, whatever the period.

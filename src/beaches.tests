@@ -75,5 +75,17 @@ test "only waves of 12.0 s or longer wrap" {
 test "a wrap opens no blocked sector, but reaches past one" {
   expect reaching([(90, 150)], [(170, 170)], wrap: 60) == [30, 60, 90, 120, 150, 210]
   expect reaching([(90, 150)], [(195, 195)], wrap: 60) == [30, 60, 90, 120, 150]
-  expect reaching([(90, 150)], [(90, 150)], wrap: 30) == [60, 180]
+}
+
+test "an end gives no wrap just when its own degree is blocked" {
+  expect reaching([(90, 150)], [(90, 150)], wrap: 30) == []
+  expect reaching([(90, 150)], [(90, 149)], wrap: 30) == [180]
+  expect reaching([(90, 150)], [(91, 150)], wrap: 30) == [60]
+  expect reaching([(90, 150)], [(89, 89), (151, 151)], wrap: 30) == [60, 120, 180]
+}
+
+test "an end at north is blocked by 0 or 360, whichever way it's written" {
+  (end, block) = (each(0, 360), each(0, 360))
+  expect reaching([(end, 30)], [(block, block)], wrap: 30) == [30, 60]
+  expect reaching([(330, end)], [(block, block)], wrap: 30) == [300, 330]
 }

@@ -44,7 +44,7 @@ pub fn Survey.random(edit rng: Rng) -> Survey {
 pub fn random_places(edit rng: Rng) -> List<Place> {
   List.filled_by(1 + rng.below(4), number => Place {
     name: "Beach{9 - number}",
-    clauses: List.filled_by(1 + rng.below(4), _ => random_clause(edit rng)),
+    clauses: random_clauses(edit rng),
     wrap: if rng.below(2) == 0 { 1 + rng.below(90) } else { none },
   })
 }
@@ -60,6 +60,18 @@ fn random_row(edit rng: Rng, sectors: Int, scale: Int, edit body: List<u8>) -> L
   }
 
   cells
+}
+
+// A block seldom falls on an open arc's end by chance, so some are put on one, or just beside it.
+fn random_clauses(edit rng: Rng) -> List<Clause> {
+  var clauses = List.filled_by(1 + rng.below(4), _ => random_clause(edit rng))
+  for arc in clauses.filter(clause => clause.kind == "open") {
+    if rng.below(2) == 0 { continue }
+    degree = arc.from + pick(edit rng, [0, arc.length]) + pick(edit rng, [-1, 0, 0, 1])
+    clauses.push(Clause { kind: "blocked", from: degree.floor_mod(360), length: 0 })
+  }
+
+  clauses
 }
 
 fn random_clause(edit rng: Rng) -> Clause {
@@ -97,11 +109,16 @@ fn Place.admits(self, layout: Layout, cell: Int) -> Bool {
   }
 
   bend = if layout.periods[cell / layout.sectors] < 120 { 0 } else { @wrap else 0 }
-  for offset in -bend..=bend {
-    if @lists("open", sector * width + offset) { return true }
+  for arc in @clauses.filter(clause => clause.kind == "open") {
+    for (end, outwards) in [(arc.from, -1), (arc.from + arc.length, 1)] {
+      if @lists("blocked", end) { continue }
+      for step in 1..=bend {
+        if (end + outwards * step).floor_mod(360) == sector * width { return true }
+      }
+    }
   }
 
-  false
+  @lists("open", sector * width)
 }
 
 pub fn Place.is_reached(self, layout: Layout) -> Bool {
