@@ -1,10 +1,7 @@
 # Notes
 
 ## Open questions
-- Should long waves wrap in from a blocked direction? The ticket for `wrap` gives a beach "all the
-  energy of each sector" within its wrap, and doesn't mention blocked arcs. SPEC.md says that a beach
-  gets nothing from them, so for now rule 5 wins: `open 40-160, blocked 170, wrap 20` gets nothing from
-  170°.
+None.
 
 ## Rules that always hold
 1. Every cell that I'm shown is the one that the old unpacker reads. If the two readers differ
@@ -12,7 +9,8 @@
 2. Each cell with energy belongs to exactly one swell or to background chop.
 3. The swells and the chop add up to the grid's total, to the last unit.
 4. A swell straddling north stays one swell.
-5. A beach gets no energy from directions listed as blocked, even with a wrap.
+5. A beach gets no energy from directions listed as blocked, even with a wrap, and none by wrapping
+   from a blocked end.
 6. A file that breaks the format or its checksum is refused, and never read as a different sea.
 7. A floor that was flat before packing, with nothing under it, is all chop afterwards.
 8. Every beach in a report has at least one sector that it can get energy from, in one of the
@@ -45,8 +43,8 @@
 - North is both 0 and 360, so `0-360` is the whole compass. One number is an arc of just that degree.
 - An open arc that's too narrow to include any sector's middle lets nothing in by itself, but a wrap
   still counts from its ends.
-- A wrap is measured from the ends of the open arcs as they're written, even an end that's blocked. A
-  blocked arc shuts only its own sectors, so long waves still wrap in from those beyond it.
+- A wrap is measured from the ends of the open arcs as they're written, and never from a block's edge.
+  An end whose own degree is clear still wraps, even if a block shuts the sector that it's in.
 - A beach with a wrap and no open arc is refused by its name, as one that no sector reaches, and not
   as a mistake on its line.
 - A damaged file, or unpackers that disagree, are reported ahead of a beach that no sector reaches.

@@ -62,6 +62,9 @@ In rows of 12.0 s or longer, the beach then also gets each sector whose middle i
 beyond either end of an open arc, across north too. What's blocked stays blocked. So apart from its
 blocked arc, this beach gets long waves from 20° to 180°, and shorter ones from 40° to 160°. In the
 example above, that raises its Swell from 3,135 to 6,692.
+- An end gives no wrap if its own degree is in one of the beach's blocked arcs, where north is both 0
+  and 360. So `open 0-180, blocked 130-180, wrap 20` gets nothing from 190° or 200°. Every other end
+  wraps outwards, even past a block.
 - Each cell goes by its own row's period, whatever its swell's peak period, and chop wraps too. A cell
   counts once, however many arcs bring it in. This holds for all of the beach's figures, in `report`
   and in `events`.
@@ -188,8 +191,8 @@ them are only tested. So are all messages and exit codes.
   line with two wraps is refused. Telling the beaches' lines from comments and from each other is only
   tested, as are a wrap's limits of 1 and 90, and that a good list is accepted.
 - A beach gets nothing from a sector that has a blocked degree in it, even with a wrap. Otherwise it
-  gets all the energy of its open sectors, the waves of 12.0 s or longer within its wrap, and no more.
-  That holds in each grid and over the whole file.
+  gets all the energy of its open sectors, the waves of 12.0 s or longer within its wrap beyond each
+  end that isn't blocked, and no more. That holds in each grid and over the whole file.
 - In any grid, adding a wrap never lowers a beach's part of a swell or of the chop, and never takes it
   above Offshore's. The swells, Offshore's figures and the other beaches' stay as they were. That the
   swells go to the same events is only tested.

@@ -79,9 +79,15 @@ fn Arc.has(self, bearing: Int) -> Bool {
   (bearing - @from).floor_mod(360) <= length
 }
 
-// The bearing is at most `wrap` before the arc's start, or after its end.
-fn Arc.wraps_to(self, bearing: Int, wrap: Wrap) -> Bool {
-  (@from - bearing).floor_mod(360) <= wrap or (bearing - @to).floor_mod(360) <= wrap
+fn Beach.blocks(self, bearing: Bearing) -> Bool { @blocked.any(arc => arc.has(bearing)) }
+
+// The bearing is within the wrap, outwards from an open arc's end that isn't itself blocked.
+fn Beach.wraps_to(self, bearing: Int) -> Bool {
+  wrap = @wrap else return false
+  @open.any(arc => {
+    ((arc.from - bearing).floor_mod(360) <= wrap and not @blocks(arc.from))
+      or ((bearing - arc.to).floor_mod(360) <= wrap and not @blocks(arc.to))
+  })
 }
 
 // An arc overlaps a sector if it has the sector's first whole degree, or starts inside the sector.
@@ -122,7 +128,7 @@ fn Beach.admits(self, layout: Layout, sector: Size) -> Admitted {
   middle = layout.bearing(sector)
   if @blocked.any(arc => arc.overlaps(layout, sector)) { return :no_waves }
   if @open.any(arc => arc.has(middle)) { return :all_waves }
-  if @wrap is some(wrap) and @open.any(arc => arc.wraps_to(middle, wrap)) { return :long_waves }
+  if @wraps_to(middle) { return :long_waves }
   :no_waves
 }
 
