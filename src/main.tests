@@ -576,6 +576,36 @@ test "calm grids with the same time are refused too" with scenarios {
   expect_events("", sea, north_and_south, CommandResult { exit_code: 1, stderr })
 }
 
+test "report names the earliest time that two grids share, and prints nothing" with scenarios {
+  sea = packed_cells(Layout { sectors: 4, periods: [120] }, [
+    ("2027-01-14T03:00:00Z", [(0, 120, 100)]),
+    ("2027-01-14T03:00:00Z", [(0, 120, 100)]),
+    ("2027-01-14T02:00:00Z", []),
+    ("2027-01-14T01:00:00Z", [(180, 120, 120)]),
+    ("2027-01-14T02:00:00Z", []),
+  ])
+  expect_both_refuse(sea, point_and_back, repeat_at("2027-01-14T02:00:00Z"))
+}
+
+test "a summary doesn't rank a beach first by a grid that's there twice" with scenarios {
+  sea = packed_cells(Layout { sectors: 4, periods: [120] }, [
+    ("2027-01-13T10:00:00Z", [(180, 120, 120)]),
+    ("2027-01-13T11:00:00Z", [(0, 120, 100)]),
+    ("2027-01-13T11:00:00Z", [(0, 120, 100)]),
+  ])
+  with_tool(() => {
+    write_file("sea", sea)
+    write_file("beaches", point_and_back)
+    expect run_command("report --summary sea beaches") == repeat_at("2027-01-13T11:00:00Z")
+  })
+}
+
+const point_and_back = "Point: open 320-80\nBack Beach: open 110-220\n"
+
+fn repeat_at(stamp: Str) -> CommandResult {
+  CommandResult { exit_code: 1, stderr: "swell: sea: two grids have the time {stamp}\n" }
+}
+
 test "events refuses what report does, in the same way, ahead of a repeated time" with scenarios {
   grid_file = each("missing", "damaged", "repeated")
   beach_file = each("absent", "mistaken", "unreached", "beaches")
