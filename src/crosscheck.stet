@@ -47,6 +47,12 @@ pub spec fn CheckedFile.has_grid_at(self, index: Int, sea: Grid) -> Bool {
   sea.layout == @layout and @grids().get(index) is some(stored) and stored.is_read_as(sea)
 }
 
+pub spec fn CheckedFile.repeats(self, time: u32) -> Bool {
+  any later, stored in @grids() {
+    any earlier in 0..later { @grids()[earlier].time == time and stored.time == time }
+  }
+}
+
 // The old unpacker's answer for this grid, counting from 0, had this time and exactly these cells.
 pub spec fn old_unpacker_gave(index: Int, stored: StoredGrid) -> Bool {
   calls = Legacy.next_record.calls

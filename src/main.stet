@@ -117,6 +117,9 @@ fn print_report(
   options: ReportOptions,
   print: fn([u8]) fails io.Error,
 ) {
+  // No ranking counts a time twice.
+  proved require every time: u32 { not grids.repeats(time) }
+
   claim before comparison.conditions(sea, _) {
     grids.has_grid_at(comparison.conditions.calls.size, sea)
   }

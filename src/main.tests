@@ -4,7 +4,7 @@ import time
 import server/scenarios { CommandResult, run_command, write_file }
 import ./event_model { Season }
 import ./grid { Energy }
-import ./model { Survey }
+import ./model { Survey, time_text }
 import ./samples { packed_exactly, sample_body, sample_cells, sample_grid, sealed }
 import ./seas { cell_at, drawn }
 
@@ -121,6 +121,12 @@ test "the whole report is what a plain model works out" (seed: u64, is_summary: 
     while survey.mend_unreached() is some(name) {
       expect run_command(command) == refusal_of(name)
       write_file("beaches", survey.beach_list())
+    }
+
+    // Then so is each time that two grids share.
+    while survey.mend_repeated() is some(seconds) {
+      expect run_command(command) == repeat_at(time_text(seconds))
+      write_file("sea", survey.packed())
     }
 
     outcome = run_command(command)
@@ -606,10 +612,20 @@ fn repeat_at(stamp: Str) -> CommandResult {
   CommandResult { exit_code: 1, stderr: "swell: sea: two grids have the time {stamp}\n" }
 }
 
-test "events refuses what report does, in the same way, ahead of a repeated time" with scenarios {
+test "a repeated time is only reported after any other refusal" with scenarios {
+  repeated = sample_body + sample_grid
+  expect_both_refuse(sealed(repeated), "Harbour: blocked 180-360", refusal_of("Harbour"))
+
+  (body, beach_list, stderr) = each(
+    (repeated, "Cove", "swell: beaches: line 1: expected a name and a colon\n"),
+    (repeated + [1], "Cove: open 0", "swell: sea: it ends partway through its header or a grid\n"),
+  )
+  expect_both_refuse(sealed(body), beach_list, CommandResult { exit_code: 1, stderr })
+}
+
+test "events refuses what report does, in the same way" with scenarios {
   grid_file = each("missing", "damaged", "repeated")
   beach_file = each("absent", "mistaken", "unreached", "beaches")
-  if grid_file == "repeated" and beach_file == "beaches" { return }
   with_tool(() => {
     write_file("repeated", sealed(sample_body + sample_grid))
     write_file("damaged", sealed(sample_body + sample_grid + [1]))

@@ -8,7 +8,9 @@ import ./swells { Owner }
 
 pub data Clause { kind: Text, from: Int, length: Int }
 pub data Place { name: Text, clauses: List<Clause>, wrap: Int? = none }
-pub data Survey { layout: Layout, grids: List<Grid>, body: List<u8>, places: List<Place> }
+
+// `codes` has each grid's rows, as they're packed.
+pub data Survey { layout: Layout, grids: List<Grid>, codes: List<List<u8>>, places: List<Place> }
 
 pub const offshore = Place {
   name: "Offshore",
@@ -25,20 +27,17 @@ pub fn Survey.random(edit rng: Rng) -> Survey {
     periods: periods[..pick(edit rng, [1, 2, 3, 4, 5, 5, 6, 6])],
   }
 
-  var body = List<u8>(), grids = List<Grid>()
-  body.put_le16(u16(layout.sectors))
-  body.push(u8(layout.periods.size))
-  for period in layout.periods { body.put_le16(period) }
-
+  var codes = List<List<u8>>(), grids = List<Grid>()
   for _ in 0..rng.below(5) {
     seconds = u32(pick(edit rng, [0, 3600, 1_800_000_000, 4_294_967_295]))
-    body.put_le32(seconds)
     scale = pick(edit rng, [1, 1, 300, 65_535])
+    var body = List<u8>()
     cells = layout.periods.flat_map(_ => random_row(edit rng, layout.sectors, scale, edit body))
     grids.push(Grid { layout, time: seconds, cells })
+    codes.push(body)
   }
 
-  Survey { layout, grids, body, places: random_places(edit rng) }
+  Survey { layout, grids, codes, places: random_places(edit rng) }
 }
 
 pub fn random_places(edit rng: Rng) -> List<Place> {
@@ -83,7 +82,18 @@ fn random_clause(edit rng: Rng) -> Clause {
   }
 }
 
-pub fn Survey.packed(self) -> List<u8> { sealed(@body) }
+pub fn Survey.packed(self) -> List<u8> {
+  var body = List<u8>()
+  body.put_le16(u16(@layout.sectors))
+  body.push(u8(@layout.periods.size))
+  for period in @layout.periods { body.put_le16(period) }
+  for at, sea in @grids {
+    body.put_le32(sea.time)
+    body.extend(@codes[at])
+  }
+
+  sealed(body)
+}
 
 pub fn Survey.beach_list(self) -> Text { listing(@places) }
 
@@ -130,6 +140,15 @@ pub fn Survey.mend_unreached(edit self) -> Text? {
   at = try @places.find_where(place => not place.is_reached(@layout))
   @places[at].clauses = [Clause { kind: "open", from: 0, length: 0 }]
   @places[at].name
+}
+
+// Moves a grid off the earliest time that two share, to one that's free, and returns the old time.
+pub fn Survey.mend_repeated(edit self) -> u32? {
+  times = @grids.map(sea => sea.time)
+  earliest = try times.filter(seconds => times.count(other => other == seconds) > 1).min()
+  at = try times.find(earliest)
+  @grids[at].time = u32(1 + at)
+  earliest
 }
 
 // What the place gets from each swell, and last from the chop.
