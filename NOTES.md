@@ -21,12 +21,12 @@ None.
 11. Adding a wrap never lowers a beach's energy, never takes it above Offshore's, and changes no other
     beach's. The swells, the events and Offshore's figures stay as they are.
 12. A beach without a wrap gets just its open sectors that aren't blocked, at every period.
+13. No ranking counts a time twice.
 
 ## Other rules
 - Times are in UTC, and each grid counts equally in the totals. `report` keeps the file's order, where
-  times may repeat or go back. `events` takes the grids in order of time.
-- `events` refuses two grids with the same time, even if they're calm or alike. Whatever `report`
-  refuses is reported ahead of that.
+  times may go back. `events` takes the grids in order of time.
+- `report` and `events` refuse two grids with the same time, even if they're calm or alike.
 - Swells are numbered by energy within each grid. `report` doesn't follow them from one grid to the
   next, so its "Swells arriving" counts a swell once for each grid in which any of it arrives.
 - In `events`, the gap is measured to the second, and the sectors on either side of north are

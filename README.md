@@ -33,7 +33,11 @@ by their swell energy. The example ends like this:
 
     The old unpacker agrees on every cell: 384 in 2 grids.
 
-It exits with 1 for damaged or mistaken input, 2 for a wrong argument or a file that can't be read,
+Times may go back, but `report` refuses a file in which two grids have the same time, even with
+`--summary`. If nothing else is wrong, it names the earliest such time, prints no results and exits
+with 1. `pack` and `unpack` accept repeats, so that you can take one out.
+
+Each command exits with 1 for damaged or mistaken input, 2 for a wrong argument or a file that can't be read,
 3 if output was lost, and 4 if the two unpackers disagree. A closed pipe, as with `| head`, ends it
 quietly with 141.
 
@@ -105,8 +109,7 @@ It prints a table for each event, and then their totals. These are its first tab
     The old unpacker agrees on every cell: 384 in 2 grids.
 
 `--least ENERGY` is 1 unless given, and `--gap HOURS` is 6. Each takes a whole number from 1, and
-`--gap` at most 240. `events` refuses all that `report` does, and then a file in which two grids have
-the same time: it names the earliest such time, prints no results and exits with 1.
+`--gap` at most 240. `events` refuses the same files and lists as `report`.
 
 **Following.** The grids are taken in order of time, and each grid's swells in the order of their
 numbers. Each swell joins one event or begins one, and chop is in none. Events are numbered as they
@@ -206,6 +209,8 @@ them are only tested. So are all messages and exit codes.
 - Each grid adds its swell energy, its chop and its count of arriving swells to the summary, whose
   offshore swell and chop add up to all the file's cells. Beaches are ranked by swell, and those that
   tie stay in order.
+- No ranking counts a time twice: if two grids have the same time, `report` prints no results. The
+  search for a repeat finds the earliest, and never finds one where there's none.
 
 **Events.**
 - Every swell is in exactly one event, with the peak and the energies that `report` gives it. So a

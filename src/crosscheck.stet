@@ -34,10 +34,20 @@ Disagreement is Shown {
 }
 
 // A file that both unpackers have read to its end, with the same results.
-pub type CheckedFile { pub readonly layout: Layout, pub readonly grid_count: Size, bytes: [u8] }
+pub type CheckedFile {
+  pub readonly layout: Layout,
+  pub readonly grid_count: Size,
+  pub readonly times: List<u32>,
+  bytes: [u8],
+}
   claim contents(@bytes) returns stored
     and stored.layout == as_stored(@layout)
     and stored.grids.size == @grid_count
+    and has_times(stored.grids, @times)
+
+spec fn has_times(grids: [StoredGrid], times: [u32]) -> Bool {
+  times.size == grids.size and every index, stored in grids { times[index] == stored.time }
+}
 
 pub spec fn CheckedFile.grids(self) -> List<StoredGrid> {
   if contents(@bytes) returns stored { stored.grids } else { [] }
@@ -45,12 +55,6 @@ pub spec fn CheckedFile.grids(self) -> List<StoredGrid> {
 
 pub spec fn CheckedFile.has_grid_at(self, index: Int, sea: Grid) -> Bool {
   sea.layout == @layout and @grids().get(index) is some(stored) and stored.is_read_as(sea)
-}
-
-pub spec fn CheckedFile.repeats(self, time: u32) -> Bool {
-  any later, stored in @grids() {
-    any earlier in 0..later { @grids()[earlier].time == time and stored.time == time }
-  }
 }
 
 // The old unpacker's answer for this grid, counting from 0, had this time and exactly these cells.
@@ -139,21 +143,24 @@ fn read_side_by_side(file: [u8]) -> CheckedFile {
   var reader = Reader.open(file), unpacker = Unpacker.open(file), grid_count = 0
   if not is_same_layout(reader.layout, unpacker.header()) { fail Disagreement.layout }
 
+  var times = List<u32>()
   spec var done = List<StoredGrid>()
   while reader.next_grid() is some(unpacked) {
     invariant done.size == grid_count and Legacy.next_record.calls.size == grid_count
+    invariant has_times(done, times)
     invariant every index, stored in done { old_unpacker_gave(index, stored) }
     invariant (contents(file) succeeds) == (reader.remaining() succeeds)
     invariant if contents(file) returns stored { stored.grids == done + reader.remaining() }
 
     spec done += [StoredGrid { time: unpacked.time, cells: unpacked.cells }]
     grid_count += 1
+    times.push(unpacked.time)
     record = unpacker.next_record() else fail Disagreement.grid_count
     if difference(unpacked, record) is some(found) { fail Disagreement.in_grid(grid_count, found) }
   }
 
   if unpacker.next_record() is not none { fail Disagreement.grid_count }
-  CheckedFile { layout: reader.layout, grid_count, bytes: file }
+  CheckedFile { layout: reader.layout, grid_count, times, bytes: file }
 }
 
 fn old_unpacker_accepts(file: [u8]) -> Bool {

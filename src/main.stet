@@ -14,7 +14,7 @@ import ./legacy { Header, Legacy, Record }
 import ./packed { Damage }
 import ./passages { Least }
 import ./report
-import ./timeline { Place, Sighting, energy_in, swell_in }
+import ./timeline { Place, RepeatedTime, Sighting, energy_in, has_twice, swell_in }
 
 // Reads a surf club's packed wave records.
 type Command =
@@ -76,6 +76,10 @@ fn exposed(beach_file: cli.File, listed: [Beach], layout: Layout) -> List<Exposu
   }
 }
 
+fn repeat_failure(file: cli.File, repeated: RepeatedTime) -> Failure {
+  failure(:invalid_input, "{file}: two grids have the time {timestamp_of(repeated.time)}")
+}
+
 // This is the grid that the old unpacker read at this place in the file, cell for cell.
 spec fn was_compared(index: Int, sea: Grid) -> Bool {
   crosscheck.old_unpacker_gave(index, StoredGrid { time: sea.time, cells: sea.cells })
@@ -104,10 +108,16 @@ fn compare_beaches(grid_file: cli.File, beach_file: cli.File, options: ReportOpt
     every exposure in coast { is_reachable(exposure.beach, grids.layout) }
   }
 
+  // No ranking counts a time twice, since nothing is printed for a file that repeats one.
+  claim before io.with_stdout(_) {
+    last crosscheck.check returned grids and every time: u32 { not has_twice(grids.times, time) }
+  }
+
   listed = read_beaches(beach_file)
   bytes = read_bytes(grid_file)
   grids = checked(grid_file, bytes)
   coast = exposed(beach_file, listed, grids.layout)
+  timeline.check_no_repeats(grids.times) catch e { fail repeat_failure(grid_file, e) }
   io.with_stdout(print => print_report(grids, coast, options, print))
 }
 
@@ -117,9 +127,6 @@ fn print_report(
   options: ReportOptions,
   print: fn([u8]) fails io.Error,
 ) {
-  // No ranking counts a time twice.
-  proved require every time: u32 { not grids.repeats(time) }
-
   claim before comparison.conditions(sea, _) {
     grids.has_grid_at(comparison.conditions.calls.size, sea)
   }
@@ -230,7 +237,7 @@ fn follow_swells(grid_file: cli.File, beach_file: cli.File, options: EventOption
   grids = checked(grid_file, bytes)
   coast = exposed(beach_file, listed, grids.layout)
   sightings = timeline.in_time_order(sightings_in(grids, coast)) catch e {
-    fail failure(:invalid_input, "{grid_file}: two grids have the time {timestamp_of(e.time)}")
+    fail repeat_failure(grid_file, e)
   }
 
   all_events = events.follow(grids.layout, sightings, options.gap)

@@ -81,6 +81,24 @@ pub fn Sighting.energy_at(self, place: Place) -> Int {
 // The earliest time that two grids share.
 pub data RepeatedTime { time: u32 }
 
+pub spec fn has_twice(times: [u32], time: u32) -> Bool {
+  any later in 0..times.size {
+    any earlier in 0..later { times[earlier] == time and times[later] == time }
+  }
+}
+
+pub fn check_no_repeats(times: [u32]) {
+  claim if fails RepeatedTime(repeated) { has_twice(times, repeated.time) }
+  claim every time: u32 {
+    if has_twice(times, time) { fails RepeatedTime(repeated) and repeated.time <= time }
+  }
+
+  sorted = times.sorted()
+  for at in 1..sorted.size {
+    if sorted[at - 1] == sorted[at] { fail RepeatedTime { time: sorted[at] } }
+  }
+}
+
 spec fn is_repeated(sightings: [Sighting], time: u32) -> Bool {
   any later in 0..sightings.size {
     any earlier in 0..later {
@@ -105,11 +123,7 @@ pub fn in_time_order(take sightings: List<Sighting>) -> List<Sighting> {
   }
 
   sightings.sort_by(sighting => sighting.time)
-  for at in 1..sightings.size {
-    time = sightings[at].time
-    if sightings[at - 1].time == time { fail RepeatedTime { time } }
-  }
-
+  check_no_repeats(sightings.map(sighting => sighting.time))
   sightings
 }
 

@@ -34,8 +34,8 @@ energy_from() {
     END { printf "%.0f", sum }' sea.txt
 }
 
-# The same grids an hour apart, latest first, since `events` refuses a repeated time. To keep the
-# dates simple, each month has 28 days.
+# The same grids an hour apart, latest first, since `report` and `events` refuse a repeated time.
+# To keep the dates simple, each month has 28 days.
 hourly() {
   awk -v hour="$(grep -c '^grid' sea.txt)" '
     /^grid/ {
@@ -47,12 +47,19 @@ hourly() {
 
 # Expects $1 events, and the Swell that `report` gave.
 check_events() {
-  hourly > hourly.txt
-  "$PROGRAM" pack hourly.txt > hourly.swg
   "$PROGRAM" events --gap 240 hourly.swg beaches > events
   [ "$(grep -c '^Event ' events)" = "$1" ]
   [ "$(tail -n 6 events | awk 'NF == 5 { print $1, $5 }')" \
     = "$(awk 'NF == 5 { print $1, $2 }' report)" ]
+}
+
+# Expects `report` to refuse sea.swg with the beaches in $1, and to say $2.
+check_refusal() {
+  code=0
+  "$PROGRAM" report sea.swg "$1" > out 2> err || code=$?
+  [ "$code" = 1 ]
+  [ ! -s out ]
+  grep -q "$2" err
 }
 
 # Expects $1 swells in all. The energies have to be ones that pack without rounding.
@@ -61,7 +68,9 @@ check_sea() {
   "$PROGRAM" unpack sea.swg > unpacked.txt
   cmp sea.txt unpacked.txt
 
-  "$PROGRAM" report --summary sea.swg beaches > report
+  hourly > hourly.txt
+  "$PROGRAM" pack hourly.txt > hourly.swg
+  "$PROGRAM" report --summary hourly.swg beaches > report
   cat report
   total=$(energy_from 0 360)
   [ "$(reported Offshore)" = "$total" ]
@@ -71,11 +80,8 @@ check_sea() {
   [ "$(reported Bent)" = "$(($(energy_from 10 25) + wrapped))" ]
   [ "$(tr -d , < report | awk '$1 == "Offshore" { print $4 }')" = "$1" ]
 
-  code=0
-  "$PROGRAM" report sea.swg mistaken > out 2> err || code=$?
-  [ "$code" = 1 ]
-  [ ! -s out ]
-  grep -q 'Shut: no sector reaches it' err
+  check_refusal mistaken 'Shut: no sector reaches it'
+  check_refusal beaches 'two grids have the time 2027-01-05T06:00:00Z'
 }
 
 # One swell that swings around the compass.
