@@ -12,6 +12,11 @@ test "a comment that ends with a lone CR doesn't hide the next grid" {
   expect parse("{head}# From an old Mac\rgrid 2027-01-05T06:00:00Z\r1 2\r3 4\r").grids.size == 1
 }
 
+test "a comment after a byte order mark is skipped, as is a line with just a no-break space" {
+  (layout, rest) = ("sectors 4\nperiods 12\n", "grid 2027-01-12T00:00:00Z\n0 100 0 25\n")
+  expect parse("{layout}\u{feff}# The next download\n\u{a0}\n{rest}") == parse("{layout}{rest}")
+}
+
 test "what's written reads back the same" (seconds: u32, cells: [Energy; 6]) {
   layout = Layout { sectors: 3, periods: [1, 65_535] }
   sea = Grid { layout, time: seconds, cells: cells[..] }

@@ -924,3 +924,27 @@ test "a beach whose open arc is blocked from end to end is refused, even with a 
   beach_list = "Main Beach: open 40-160\nCove: open 100-120, blocked 100-120, wrap 30\n"
   expect_both_refuse(easterly(), beach_list, refusal_of("Cove"))
 }
+
+test "a beach that's commented out isn't ranked, whatever is unseen before its #" with scenarios {
+  sea = packed_cells(Layout { sectors: 4, periods: [120] }, [
+    ("2027-01-08T23:00:00Z", [(0, 120, 100)]),
+    ("2027-01-08T22:00:00Z", [(180, 120, 120)]),
+  ])
+  beach_list = [
+    "\u{feff}Point: open 320-80\r\n",
+    "\u{feff}# Closed: open 0-360\r\n",
+    "\u{a0} \u{200b}# Gone: open 0-360\r\n",
+    "\u{feff}\u{a0}\r\n",
+    "Back Beach: open 110-220\r\n",
+  ]
+  stdout = """
+    All grids     Swell  Share  Swells arriving  Chop
+    Offshore        220   100%                2     0
+      Back Beach    120    54%                1     0
+      Point         100    45%                1     0
+
+    The old unpacker agrees on every cell: 8 in 2 grids.
+
+    """
+  expect_report(sea, beach_list.join(""), stdout, options: "--summary")
+}
