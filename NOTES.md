@@ -21,7 +21,7 @@ None.
 11. Adding a wrap never lowers a beach's energy, never takes it above Offshore's, and changes no other
     beach's. The swells, the events and Offshore's figures stay as they are.
 12. A beach without a wrap gets just its open sectors that aren't blocked, at every period.
-13. No ranking counts a time twice.
+13. No ranking counts a time twice, or includes a comment.
 
 ## Other rules
 - Times are in UTC, and each grid counts equally in the totals. `report` keeps the file's order, where
@@ -50,5 +50,7 @@ None.
 - A damaged file, or unpackers that disagree, are reported ahead of a beach that no sector reaches.
 - A list with no beaches, or with the same name twice, is refused. Case, the kind or number of spaces
   between words, and invisible characters don't make a name different.
-- In both kinds of text file, blank lines and lines that begin with # are skipped. A line may end
-  with LF, CR LF, CR or any other of Unicode's line endings.
+- In both kinds of text file, a line is skipped if it's blank or begins with # once spaces of any kind
+  and invisible characters are set aside, control characters among them. It still counts in line
+  numbers. Other lines only lose the ASCII spaces and tabs at their ends.
+- A line may end with LF, CR LF, CR or any other of Unicode's line endings.
