@@ -1,5 +1,5 @@
 import random
-import ./seas { drawn, random_sea, sea_of }
+import ./seas { drawn, patchy_sea, random_sea, sea_of }
 
 // Letters the mounds in the order that they're met, with a dot for each empty cell.
 fn lettered(rows: [Str]) -> Text {
@@ -72,19 +72,22 @@ fn around(sea: Grid, cell: Int) -> List<Int> {
   found
 }
 
-// All that can be reached from a cell without going under three quarters of its energy.
-fn crest_of(sea: Grid, background: Int, start: Int) -> List<Int> {
-  var crest: List<Int> = [start], done = 0
-  while done < crest.size {
-    for other in around(sea, crest[done]) {
-      energy = sea.cells[other]
-      if energy > background and 4 * energy >= 3 * sea.cells[start] { crest.push_unique(other) }
+fn flooded(sea: Grid, start: Int, is_high_enough: fn(Int) -> Bool) -> List<Int> {
+  var reached: List<Int> = [start], done = 0
+  while done < reached.size {
+    for other in around(sea, reached[done]) {
+      if is_high_enough(sea.cells[other]) { reached.push_unique(other) }
     }
 
     done += 1
   }
 
-  crest
+  reached
+}
+
+// All that can be reached from a cell without going under three quarters of its energy.
+fn crest_of(sea: Grid, background: Int, start: Int) -> List<Int> {
+  flooded(sea, start, energy => energy > background and 4 * energy >= 3 * sea.cells[start])
 }
 
 test "mounds are just what flooding and climbing find" (seed: u64) {
@@ -111,5 +114,27 @@ test "mounds are just what flooding and climbing find" (seed: u64) {
       steepest = nearby.filter(other => nearby.all(rival => sea.cells[rival] <= sea.cells[other]))
       expect steepest.has(cell) or steepest.any(other => peaks[other] == peaks[cell])
     }
+  }
+}
+
+test "cells outside a patch never change its mounds or their peaks" (seed: u64) {
+  var rng = random.new(seed)
+  for _ in 0..50 {
+    sea = patchy_sea(edit rng)
+    background = rng.below(3)
+    start = rng.below(sea.cells.size)
+    if sea.cells[start] <= background { continue }
+    patch = flooded(sea, start, energy => energy > background)
+
+    // All the rest is drawn again, but what touches the patch stays in the background.
+    var cells = List<Int>()
+    for cell, energy in sea.cells {
+      limit = if around(sea, cell).any(other => patch.has(other)) { background } else { 6 }
+      cells.push(if patch.has(cell) { energy } else { rng.below(limit + 1) })
+    }
+
+    peaks = peak_of_each_cell(sea, background)
+    later_peaks = peak_of_each_cell(sea_of(sea.layout.sectors, cells), background)
+    for cell in patch { expect later_peaks[cell] == peaks[cell] }
   }
 }

@@ -32,3 +32,18 @@ pub fn random_sea(edit rng: Rng) -> Grid {
   size = sectors * (1 + rng.below(5))
   sea_of(sectors, List.filled_by(size, _ => Int(rng.below(strongest + 1))))
 }
+
+// A sea of separate patches that are full of ties. Some run all round the compass, and some look
+// the same from several directions.
+pub fn patchy_sea(edit rng: Rng) -> Grid {
+  (span, laps) = (1 + rng.below(6), rng.choice([1, 1, 2, 3, 6]) else panic("there's a choice"))
+  var cells = List<Int>()
+  for _ in 0..1 + rng.below(6) {
+    filled = rng.below(4)
+    lap = List.filled_by(span, _ => if rng.below(3) < filled { 1 + rng.below(4) } else { 0 })
+    for _ in 0..laps { cells.extend(lap) }
+  }
+
+  for _ in 0..rng.below(3) { cells[rng.below(cells.size)] = rng.below(5) }
+  sea_of(span * laps, cells)
+}

@@ -2,7 +2,7 @@ import random
 import ./grid { max_energy }
 import ./legacy { Header, Legacy, Record }
 import ./packed { Reader }
-import ./seas { Low, drawn, random_sea, sea_of }
+import ./seas { Low, drawn, patchy_sea, random_sea, sea_of }
 
 fn tally_of(rows: [Str]) -> Tally {
   sea = drawn(rows)
@@ -120,7 +120,11 @@ test "every cell with energy has an owner, and the totals agree" (cells: [Low; 2
 
 test "wherever north is, a sea has the same swells and chop" (seed: u64) {
   var rng = random.new(seed)
-  sea = random_sea(edit rng)
+  expect_same_when_turned(random_sea(edit rng))
+  for _ in 0..10 { expect_same_when_turned(patchy_sea(edit rng)) }
+}
+
+fn expect_same_when_turned(sea: Grid) {
   width = sea.layout.sectors
   expected = divide(sea).tally(sea.cells)
   for turn in 1..width {
