@@ -22,6 +22,9 @@ None.
     beach's. The swells, the events and Offshore's figures stay as they are.
 12. A beach without a wrap gets just its open sectors that aren't blocked, at every period.
 13. No ranking counts a time twice, or includes a comment.
+14. With the background's level unchanged, cells outside a patch never change its mounds or their
+    peaks.
+15. Turning a sea changes none of its offshore energies, for any swell or for the chop.
 
 ## Other rules
 - Times are in UTC, and each grid counts equally in the totals. `report` keeps the file's order, where
@@ -37,7 +40,10 @@ None.
   longest, and clockwise from north within each.
 - A ripple in the valley between two swells joins just one of them. A flat valley floor isn't split
   down its middle, so nearly all of it may go to one.
-- A beach's share is of the offshore swell energy, rounded down. It's `<1%` for a trace, and `-` if
+- If a patch runs all round the compass and looks the same from several directions, north decides
+  between its matching peaks. So when that sea is turned, the peak may not turn with it, and the swell
+  may go to another event.
+ of the offshore swell energy, rounded down. It's `<1%` for a trace, and `-` if
   there's no swell. Beaches don't compete for energy, so their shares can add up to more than 100%.
 - Beaches that tie stay in the order that they were listed.
 - North is both 0 and 360, so `0-360` is the whole compass. One number is an arc of just that degree.

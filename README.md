@@ -85,6 +85,9 @@ example above, that raises its Swell from 3,135 to 6,692.
   into the background, or under three quarters of the lower peak.
 - A mound is a swell if it peaks at 7 seconds or longer, and has at least 2% of the grid's energy.
   Other mounds are chop. If its strongest cells tie, the longest of their periods counts.
+- Cells above the background that are joined by touching, across north too, are a *patch*. Its mounds
+  and their peaks depend on that patch alone, even where cells tie. Other cells count only towards
+  the background's level, the 2% limit and the swells' numbers.
 
 ## Events
 `events` follows each swell from its arrival until it fades. The example's two grids are a day apart,
@@ -235,8 +238,9 @@ That the old unpacker reads the same cells as the new one. Nothing is proved abo
 ## What's only tested
 Besides the parts named above: the C packer and unpacker, and the code that calls them; reading the
 files and the options; that the check passes when the unpackers agree; reading and writing grids as
-text; beaches' names, and refusing one that's listed twice; that turning a sea leaves its swells and
-chop the same; and the times, compass points, shares and headings in the report.
+text; beaches' names, and refusing one that's listed twice; that cells outside a patch never change
+its mounds or their peaks; that turning a sea leaves the energies of its swells and chop the same; and
+the times, compass points, shares and headings in the report.
 
 The mounds are compared with a plain search by flooding and climbing, and all that `report` and
 `events` print with plain models (src/model.tests and src/event_model.tests), on made-up seas.

@@ -1,6 +1,6 @@
 // Treats a grid as a landscape that wraps around at north, and divides it into mounds of energy.
 // Cells are named by their index in the grid.
-part ridges
+part patches, ridges
 
 import graph { UnionFind }
 import ./grid { Energy, Grid, Layout, Sectors, max_energy }
@@ -326,7 +326,7 @@ fn step_uphill(sea: Grid, cell: Size) -> Size {
 }
 
 // Scaled rows have many equal cells. Taking those clockwise from north would let north decide how
-// the sea is divided, so they're taken from a sector that the sea itself picks.
+// the sea is divided, so they're taken from a sector that their own patch picks.
 fn strongest_first(sea: Grid, background: Energy) -> List<Size> {
   claim every cell in result { cell < sea.cells.size and sea.cells[cell] > background }
   claim every cell, energy in sea.cells {
@@ -334,28 +334,12 @@ fn strongest_first(sea: Grid, background: Energy) -> List<Size> {
   }
 
   width = sea.layout.sectors
-  start = starting_sector(sea)
+  starts = starting_sectors(sea, background)
   var order = List<Size>()
   for cell, energy in sea.cells {
     if energy > background { order.push(cell) }
   }
 
-  order.sort_by(cell => (-sea.cells[cell], cell / width, (cell - start).floor_mod(width)))
+  order.sort_by(cell => (-sea.cells[cell], cell / width, (cell - starts[cell]).floor_mod(width)))
   order
-}
-
-// The sector from which the columns, read clockwise, compare greatest. It turns as the sea does.
-fn starting_sector(sea: Grid) -> Size {
-  width = sea.layout.sectors
-  two_laps = List.filled_by(2 * width, sector => column(sea, sector % width))
-  var best = 0
-  for start in 1..width {
-    if two_laps[start..start + width] > two_laps[best..best + width] { best = start }
-  }
-
-  best
-}
-
-fn column(sea: Grid, sector: Size) -> List<Energy> {
-  List.filled_by(sea.layout.periods.size, row => sea.cells[row * sea.layout.sectors + sector])
 }

@@ -105,6 +105,11 @@ make_sea 3 360 255 'r % 2 == 0 && s % 2 == 0 ? 200 : 0'
 check_sea 0
 check_events 0
 
+# As many flat rings around the compass as there's room for, each too small to be a swell.
+make_sea 3 360 255 'r % 2 == 0 ? 200 : 0'
+check_sea 0
+check_events 0
+
 # A year of 45 swells, near the 50 that a grid can have, each too far from the others to join them.
 # They're equal, so the shortest are numbered first, and none is taken as a tail.
 make_sea 8760 36 13 'r % 3 == 0 && s % 4 == 1 ? 200 : 0'
