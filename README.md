@@ -37,9 +37,9 @@ Times may go back, but `report` refuses a file in which two grids have the same 
 `--summary`. If nothing else is wrong, it names the earliest such time, prints no results and exits
 with 1. `pack` and `unpack` accept repeats, so that you can take one out.
 
-Each command exits with 1 for damaged or mistaken input, 2 for a wrong argument or a file that can't be read,
-3 if output was lost, and 4 if the two unpackers disagree. A closed pipe, as with `| head`, ends it
-quietly with 141.
+Each command exits with 1 for damaged or mistaken input, 2 for a wrong argument or a file that can't
+be read, 3 if output was lost, 4 if the two unpackers disagree, and 101 if the old C's process dies or
+the program meets a bug of its own. A closed pipe, as with `| head`, ends it quietly with 141.
 
 [FORMAT.md](FORMAT.md) describes the packed files. The old C is in legacy/, and runs in a sandbox.
 
@@ -140,11 +140,13 @@ Left out is the rest of its swell energy, and Swell is the two together, the sam
 
 ## Limits
 - Two real swells with a like direction and period can be shown as one event.
+- A peak that jumps across a broad swell can begin a new event.
 - `events` keeps about 200 bytes for each swell in the file, and more with many beaches. It compares
   each swell with every event that's within the gap. Ten years of hourly grids with 30 swells each
   take ten seconds, but ten days of noisy grids a second apart take minutes with `--gap 240`.
 - The background's margin covers the packer's rounding of a flat floor. A floor that's rougher than
   that margin can still join a swell, and then a beach that faces away is shown some of that swell.
+- One cell below a floor can turn that floor into swell.
 - The limits of 7 seconds, 2%, 1% and three quarters are fixed. So a small swell beside a much larger
   one can count as chop, in part or whole. In an otherwise empty grid with a cell of 10,000, a swell
   of `90 300 90` keeps only its 300, and one of `90 150 90` is all chop.
@@ -153,9 +155,12 @@ Left out is the rest of its swell energy, and Swell is the two together, the sam
   the sector at 90°, and `blocked 96-120` doesn't.
 - Wrapped energy isn't weakened, however far it has bent, so a wrap can overstate a beach.
 - A flat-topped swell's direction is that of one of its strongest cells, which may be at the top's
-  edge: a top from 330° to 30° can be shown as 30°. No energy depends on this.
+  edge: a top from 330° to 30° can be shown as 30°. No energy in `report` depends on this, but
+  `events` follows the swell by that direction.
 - The packed format rounds the cells of any row with one over 255. Its checksum is a CRC-32, which
   guards against accidents, but not against a file that's changed on purpose.
+- A text file that's cut partway through a line may be accepted.
+- A beach's name can't begin with `#`, since its line is then a comment.
 
 ## What's proved
 These hold for every file and every beach. They don't promise that a command finishes. For the tables
