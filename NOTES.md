@@ -43,7 +43,7 @@ None.
 - If a patch runs all round the compass and looks the same from several directions, north decides
   between its matching peaks. So when that sea is turned, the peak may not turn with it, and the swell
   may go to another event.
- of the offshore swell energy, rounded down. It's `<1%` for a trace, and `-` if
+- A beach's share is of the offshore swell energy, rounded down. It's `<1%` for a trace, and `-` if
   there's no swell. Beaches don't compete for energy, so their shares can add up to more than 100%.
 - Beaches that tie stay in the order that they were listed.
 - North is both 0 and 360, so `0-360` is the whole compass. One number is an arc of just that degree.
