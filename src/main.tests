@@ -1,20 +1,12 @@
-// These tests run the real main on a simulated machine, with the real C code.
 import random
 import time
-import server/scenarios { CommandResult, run_command, write_file }
+import server/scenarios { CommandResult }
+import ./commands/running { plain_lines, refusal, repeat_at, run_swell, unreached }
 import ./event_model { Season }
 import ./grid { Energy }
 import ./model { Survey, time_text }
 import ./samples { packed_exactly, sample_body, sample_cells, sample_grid, sealed }
 import ./seas { cell_at, drawn }
-
-fn with_tool(scene: fn()) {
-  scenarios.run(main, autostart: false, () => {
-    write_file("sea", sealed(sample_body))
-    write_file("beaches", "West: open 180-360\nEast: open 0-180, blocked 200")
-    scene()
-  })
-}
 
 test "unpack prints every cell" with scenarios {
   stdout = """
@@ -27,16 +19,14 @@ test "unpack prints every cell" with scenarios {
     0 1000 12 0
 
     """
-  with_tool(() => { expect run_command("unpack sea") == CommandResult { stdout } })
+  expect run_swell("unpack sea") == CommandResult { stdout }
 }
 
 test "nothing is printed if the unpackers disagree" with scenarios {
   Legacy.next_record.answer_next(Record { time: 3600, cells: sample_cells[..11] + [5] })
   command = each("unpack sea", "report sea beaches", "events sea beaches")
   stderr = "swell: sea: the unpackers disagree: grid 1, row 3, column 4: new 0, old 5\n"
-  with_tool(() => {
-    expect run_command(command) == CommandResult { exit_code: 4, stderr }
-  })
+  expect run_swell(command) == CommandResult { exit_code: 4, stderr }
 }
 
 test "nothing is printed if the unpackers only disagree about a later grid" with scenarios {
@@ -45,35 +35,24 @@ test "nothing is printed if the unpackers only disagree about a later grid" with
   command =
     each("unpack sea", "report sea beaches", "report --summary sea beaches", "events sea beaches")
   stderr = "swell: sea: the unpackers disagree: grid 2, row 3, column 4: new 0, old 5\n"
-  with_tool(() => {
-    write_file("sea", sealed(sample_body + sample_grid))
-    expect run_command(command) == CommandResult { exit_code: 4, stderr }
-  })
+  sea = sealed(sample_body + sample_grid)
+  expect run_swell(command, sea) == CommandResult { exit_code: 4, stderr }
 }
 
 test "nothing is printed if a later grid is damaged" with scenarios {
   command = each("unpack sea", "report sea beaches", "events sea beaches")
-  stderr = "swell: sea: it ends partway through its header or a grid\n"
-  with_tool(() => {
-    write_file("sea", sealed(sample_body + [1]))
-    expect run_command(command) == CommandResult { exit_code: 1, stderr }
-  })
+  expect run_swell(command, sealed(sample_body + [1]))
+    == refusal("sea: it ends partway through its header or a grid")
 }
 
 test "a file that's missing or of the wrong kind is reported" with scenarios {
-  with_tool(() => {
-    write_file("text", "sectors 7\nperiods 8\n")
-    expect run_command("unpack x")
-      == CommandResult { exit_code: 2, stderr: "swell: \"x\": no such file or folder\n" }
-    expect run_command("unpack text")
-      == CommandResult { exit_code: 1, stderr: "swell: text: it isn't a packed grid file\n" }
-    expect run_command("pack sea")
-      == CommandResult { exit_code: 1, stderr: "swell: sea: it isn't UTF-8 text\n" }
-    expect run_command("pack text") == CommandResult {
-      exit_code: 1,
-      stderr: "swell: text: line 1: expected 'sectors' and a number that divides 360\n",
-    }
-  })
+  text = "sectors 7\nperiods 8\n"
+  expect run_swell("unpack x")
+    == CommandResult { exit_code: 2, stderr: "swell: \"x\": no such file or folder\n" }
+  expect run_swell("unpack sea", text) == refusal("sea: it isn't a packed grid file")
+  expect run_swell("pack sea") == refusal("sea: it isn't UTF-8 text")
+  expect run_swell("pack sea", text)
+    == refusal("sea: line 1: expected 'sectors' and a number that divides 360")
 }
 
 const summary = """
@@ -97,60 +76,43 @@ test "report prints each grid, and then the beaches in order" with scenarios {
 
     {summary}
     """
-  with_tool(() => {
-    expect run_command("report sea beaches") == CommandResult { stdout }
-    expect run_command("report --summary sea beaches") == CommandResult { stdout: summary }
-  })
-}
-
-fn plain_lines(output: Str) -> List<Text> {
-  lines = output.replace(",", "").lines().map(line => line.words().list().join(" "))
-  lines.filter(line => not line.is_empty())
+  expect run_swell("report sea beaches") == CommandResult { stdout }
+  expect run_swell("report --summary sea beaches") == CommandResult { stdout: summary }
 }
 
 test "the whole report is what a plain model works out" (seed: u64, is_summary: Bool)
     with scenarios {
   var rng = random.new(seed)
   var survey = Survey.random(edit rng)
-  with_tool(() => {
-    write_file("sea", survey.packed())
-    write_file("beaches", survey.beach_list())
-    command = "report sea beaches{if is_summary { " --summary" } else { "" }}"
+  command = "report sea beaches{if is_summary { " --summary" } else { "" }}"
+  var outcome = run_swell(command, survey.packed(), survey.beach_list())
 
-    // Each beach that nothing reaches is refused in turn, until the list is good.
-    while survey.mend_unreached() is some(name) {
-      expect run_command(command) == refusal_of(name)
-      write_file("beaches", survey.beach_list())
-    }
+  // Each beach that nothing reaches is refused in turn, until the list is good.
+  while survey.mend_unreached() is some(name) {
+    expect outcome == unreached(name)
+    outcome = run_swell(command, survey.packed(), survey.beach_list())
+  }
 
-    // Then so is each time that two grids share.
-    while survey.mend_repeated() is some(seconds) {
-      expect run_command(command) == repeat_at(time_text(seconds))
-      write_file("sea", survey.packed())
-    }
+  // Then so is each time that two grids share.
+  while survey.mend_repeated() is some(seconds) {
+    expect outcome == repeat_at(time_text(seconds))
+    outcome = run_swell(command, survey.packed(), survey.beach_list())
+  }
 
-    outcome = run_command(command)
-    expect outcome.exit_code == 0 and outcome.stderr == ""
-    expect plain_lines(outcome.stdout) == survey.report(is_summary)
-  })
+  expect outcome.exit_code == 0 and outcome.stderr == ""
+  expect plain_lines(outcome.stdout) == survey.report(is_summary)
 }
 
 test "a calm sea, or a file with no grids, has no shares" with scenarios {
   grids: List<u8> = each([], [0, 0, 0, 0, 0, 0])
-  with_tool(() => {
-    write_file("sea", sealed(concat([[4, 0, 1, 50, 0], grids])))
-    outcome = run_command("report sea beaches")
-    expect outcome.exit_code == 0
-    expect outcome.stdout.contains("  East         0      -                0     0\n")
-  })
+  outcome = run_swell("report sea beaches", sealed(concat([[4, 0, 1, 50, 0], grids])))
+  expect outcome.exit_code == 0
+  expect outcome.stdout.contains("  East         0      -                0     0\n")
 }
 
 test "a mistake in the beaches is reported with its line" with scenarios {
-  stderr = "swell: beaches: line 2: this beach is already listed\n"
-  with_tool(() => {
-    write_file("beaches", "Cove: open 0-90\nCove: blocked 10")
-    expect run_command("report sea beaches") == CommandResult { exit_code: 1, stderr }
-  })
+  expect run_swell("report sea beaches", beaches: "Cove: open 0-90\nCove: blocked 10")
+    == refusal("beaches: line 2: this beach is already listed")
 }
 
 // One grid, as the old packer packs it. The periods are in tenths of a second.
@@ -158,14 +120,6 @@ fn packed_grid(time: u32, periods: [u16], rows: [Str]) -> List<u8> {
   sea = drawn(rows)
   header = Header { sectors: u16(sea.layout.sectors), periods }
   Legacy.pack(header, [Record { time, cells: sea.cells.map(cell => u32(cell)) }])
-}
-
-fn expect_report(sea: [u8], beach_list: Str, stdout: Str, options: Str = "") {
-  with_tool(() => {
-    write_file("sea", sea)
-    write_file("beaches", beach_list)
-    expect run_command("report {options} sea beaches") == CommandResult { stdout }
-  })
 }
 
 const north_and_south = "North: open 315-45\nSouth: open 135-225\n"
@@ -192,7 +146,7 @@ test "a beach that faces away from a swell over a flat floor gets none of it" wi
     The old unpacker agrees on every cell: 24 in 1 grid.
 
     """
-  expect_report(sea, north_and_south, stdout)
+  expect run_swell("report sea beaches", sea, north_and_south) == CommandResult { stdout }
 }
 
 test "over a floor of 20 and under a peak of 1,000, 30 is chop and 31 isn't" with scenarios {
@@ -217,7 +171,7 @@ test "over a floor of 20 and under a peak of 1,000, 30 is chop and 31 isn't" wit
     The old unpacker agrees on every cell: 24 in 1 grid.
 
     """
-  expect_report(sea, north_and_south, stdout)
+  expect run_swell("report sea beaches", sea, north_and_south) == CommandResult { stdout }
 }
 
 test "with a zero in the grid and a peak of 1,000, 10 is chop and 11 isn't" with scenarios {
@@ -242,17 +196,12 @@ test "with a zero in the grid and a peak of 1,000, 10 is chop and 11 isn't" with
     The old unpacker agrees on every cell: 24 in 1 grid.
 
     """
-  expect_report(sea, north_and_south, stdout)
+  expect run_swell("report sea beaches", sea, north_and_south) == CommandResult { stdout }
 }
 
 // 36 sectors, which are empty but for the one at 90°.
 fn easterly() -> List<u8> {
   packed_grid(1_799_323_200, [120], ["{"0 ".repeat(9)}100{" 0".repeat(26)}"])
-}
-
-fn refusal_of(name: Str) -> CommandResult {
-  reason = "no sector reaches it: it needs one with an open middle and no blocked degree"
-  CommandResult { exit_code: 1, stderr: "swell: beaches: {name}: {reason}\n" }
 }
 
 test "the first beach that no sector reaches is named, and nothing is printed" with scenarios {
@@ -263,39 +212,26 @@ test "the first beach that no sector reaches is named, and nothing is printed" w
     ("Main: open 40-160\nCafé Cove: open 0-360, blocked 0-360\n", `"Café Cove"`),
   )
   command = each("report sea beaches", "report --summary sea beaches")
-  with_tool(() => {
-    write_file("sea", easterly())
-    write_file("beaches", beach_list)
-    expect run_command(command) == refusal_of(name)
-  })
+  expect run_swell(command, easterly(), beach_list) == unreached(name)
 }
 
 test "the file's own sectors decide whether a beach is refused, even with no grids" with scenarios {
-  with_tool(() => {
-    write_file("beaches", "Keyhole: open 91-99")
-    write_file("coarse", Legacy.pack(Header { sectors: 36, periods: [120] }, []))
-    write_file("fine", Legacy.pack(Header { sectors: 72, periods: [120] }, []))
-    expect run_command("report coarse beaches") == refusal_of("Keyhole")
-    expect run_command("report fine beaches").exit_code == 0
-  })
+  coarse = Legacy.pack(Header { sectors: 36, periods: [120] }, [])
+  fine = Legacy.pack(Header { sectors: 72, periods: [120] }, [])
+  expect run_swell("report sea beaches", coarse, "Keyhole: open 91-99") == unreached("Keyhole")
+  expect run_swell("report sea beaches", fine, "Keyhole: open 91-99").exit_code == 0
 }
 
 test "damage is reported before a beach that no sector reaches" with scenarios {
-  stderr = "swell: sea: it ends partway through its header or a grid\n"
-  with_tool(() => {
-    write_file("sea", sealed(sample_body + [1]))
-    write_file("beaches", "Harbour: blocked 180-360")
-    expect run_command("report sea beaches") == CommandResult { exit_code: 1, stderr }
-  })
+  expect run_swell("report sea beaches", sealed(sample_body + [1]), "Harbour: blocked 180-360")
+    == refusal("sea: it ends partway through its header or a grid")
 }
 
 test "a disagreement is reported before a beach that no sector reaches" with scenarios {
   Legacy.next_record.answer_next(Record { time: 3600, cells: sample_cells[..11] + [5] })
   stderr = "swell: sea: the unpackers disagree: grid 1, row 3, column 4: new 0, old 5\n"
-  with_tool(() => {
-    write_file("beaches", "Harbour: blocked 180-360")
-    expect run_command("report sea beaches") == CommandResult { exit_code: 4, stderr }
-  })
+  expect run_swell("report sea beaches", beaches: "Harbour: blocked 180-360")
+    == CommandResult { exit_code: 4, stderr }
 }
 
 test "a blocked degree on a sector's edge shuts it, and empty sectors give 0" with scenarios {
@@ -323,7 +259,7 @@ test "a blocked degree on a sector's edge shuts it, and empty sectors give 0" wi
     The old unpacker agrees on every cell: 36 in 1 grid.
 
     """
-  expect_report(easterly(), beach_list, stdout)
+  expect run_swell("report sea beaches", easterly(), beach_list) == CommandResult { stdout }
 }
 
 // Each grid is its time, and the bearing, period in tenths and energy of each cell that has any.
@@ -334,14 +270,6 @@ fn packed_cells(layout: Layout, grids: [(Str, List<(Int, u16, Energy)>)]) -> Lis
     moment = time.parse(written) else panic("it's a time")
     Grid { layout, time: u32(moment.seconds()), cells }
   }))
-}
-
-fn expect_events(options: Str, sea: [u8], beach_list: Str, expected: CommandResult) {
-  with_tool(() => {
-    write_file("sea", sea)
-    write_file("beaches", beach_list)
-    expect run_command("events {options} sea beaches") == expected
-  })
 }
 
 const three_beaches = """
@@ -372,7 +300,7 @@ test "a swell that swings across north reaches one beach and then another" with 
     The old unpacker agrees on every cell: 192 in 4 grids.
 
     """
-  expect_events("", sea, three_beaches, CommandResult { stdout })
+  expect run_swell("events sea beaches", sea, three_beaches) == CommandResult { stdout }
 }
 
 test "events are followed in order of time, side by side" with scenarios {
@@ -404,7 +332,7 @@ test "events are followed in order of time, side by side" with scenarios {
     The old unpacker agrees on every cell: 192 in 4 grids.
 
     """
-  expect_events("", sea, three_beaches, CommandResult { stdout })
+  expect run_swell("events sea beaches", sea, three_beaches) == CommandResult { stdout }
 }
 
 test "the limits of 30°, 2.0 s and the gap include their ends, and a tail needs its own grid"
@@ -445,7 +373,7 @@ test "the limits of 30°, 2.0 s and the gap include their ends, and a tail needs
     The old unpacker agrees on every cell: 1,296 in 6 grids.
 
     """
-  expect_events("", sea, "All: open 0-360\n", CommandResult { stdout })
+  expect run_swell("events sea beaches", sea, "All: open 0-360\n") == CommandResult { stdout }
 }
 
 test "a swell takes the strongest lead, and a tail that broke off joins its own" with scenarios {
@@ -473,7 +401,8 @@ test "a swell takes the strongest lead, and a tail that broke off joins its own"
     The old unpacker agrees on every cell: 864 in 4 grids.
 
     """
-  expect_events("", sea, "East: open 60-120\nSouth: open 130-220\n", CommandResult { stdout })
+  expect run_swell("events sea beaches", sea, "East: open 60-120\nSouth: open 130-220\n")
+    == CommandResult { stdout }
 }
 
 test "what never reaches --least is left out, and the other events keep their numbers"
@@ -500,7 +429,7 @@ test "what never reaches --least is left out, and the other events keep their nu
     The old unpacker agrees on every cell: 240 in 5 grids.
 
     """
-  expect_events("--least 200", sea, three_beaches, CommandResult { stdout })
+  expect run_swell("events --least 200 sea beaches", sea, three_beaches) == CommandResult { stdout }
 }
 
 test "--gap sets how long a swell can go unseen" with scenarios {
@@ -529,7 +458,7 @@ test "--gap sets how long a swell can go unseen" with scenarios {
     The old unpacker agrees on every cell: 48 in 3 grids.
 
     """
-  expect_events("--gap 16", sea, three_beaches, CommandResult { stdout })
+  expect run_swell("events --gap 16 sea beaches", sea, three_beaches) == CommandResult { stdout }
 }
 
 test "the earliest time that two grids share is named, and nothing is printed" with scenarios {
@@ -539,8 +468,7 @@ test "the earliest time that two grids share is named, and nothing is printed" w
     ("2027-01-08T21:00:00Z", [(135, 120, 200)]),
     ("2027-01-08T18:00:00Z", [(180, 120, 100)]),
   ])
-  stderr = "swell: sea: two grids have the time 2027-01-08T18:00:00Z\n"
-  expect_events("", sea, three_beaches, CommandResult { exit_code: 1, stderr })
+  expect run_swell("events sea beaches", sea, three_beaches) == repeat_at("2027-01-08T18:00:00Z")
 }
 
 test "a file with no swells has just the closing table" with scenarios {
@@ -558,7 +486,7 @@ test "a file with no swells has just the closing table" with scenarios {
     The old unpacker agrees on every cell: 96 in 2 grids.
 
     """
-  expect_events("", sea, three_beaches, CommandResult { stdout })
+  expect run_swell("events sea beaches", sea, three_beaches) == CommandResult { stdout }
 }
 
 test "a file with no grids has just the closing table" with scenarios {
@@ -572,14 +500,13 @@ test "a file with no grids has just the closing table" with scenarios {
 
     """
   sea = packed_cells(Layout { sectors: 4, periods: [120] }, [])
-  expect_events("", sea, north_and_south, CommandResult { stdout })
+  expect run_swell("events sea beaches", sea, north_and_south) == CommandResult { stdout }
 }
 
 test "calm grids with the same time are refused too" with scenarios {
   calm = ("2106-02-07T06:28:15Z", List<(Int, u16, Energy)>())
   sea = packed_cells(Layout { sectors: 4, periods: [120] }, [calm, calm])
-  stderr = "swell: sea: two grids have the time 2106-02-07T06:28:15Z\n"
-  expect_events("", sea, north_and_south, CommandResult { exit_code: 1, stderr })
+  expect run_swell("events sea beaches", sea, north_and_south) == repeat_at("2106-02-07T06:28:15Z")
 }
 
 test "report names the earliest time that two grids share, and prints nothing" with scenarios {
@@ -590,7 +517,8 @@ test "report names the earliest time that two grids share, and prints nothing" w
     ("2027-01-14T01:00:00Z", [(180, 120, 120)]),
     ("2027-01-14T02:00:00Z", []),
   ])
-  expect_both_refuse(sea, point_and_back, repeat_at("2027-01-14T02:00:00Z"))
+  command = each("report sea beaches", "events sea beaches")
+  expect run_swell(command, sea, point_and_back) == repeat_at("2027-01-14T02:00:00Z")
 }
 
 test "a summary doesn't rank a beach first by a grid that's there twice" with scenarios {
@@ -599,56 +527,46 @@ test "a summary doesn't rank a beach first by a grid that's there twice" with sc
     ("2027-01-13T11:00:00Z", [(0, 120, 100)]),
     ("2027-01-13T11:00:00Z", [(0, 120, 100)]),
   ])
-  with_tool(() => {
-    write_file("sea", sea)
-    write_file("beaches", point_and_back)
-    expect run_command("report --summary sea beaches") == repeat_at("2027-01-13T11:00:00Z")
-  })
+  expect run_swell("report --summary sea beaches", sea, point_and_back)
+    == repeat_at("2027-01-13T11:00:00Z")
 }
 
 const point_and_back = "Point: open 320-80\nBack Beach: open 110-220\n"
 
-fn repeat_at(stamp: Str) -> CommandResult {
-  CommandResult { exit_code: 1, stderr: "swell: sea: two grids have the time {stamp}\n" }
-}
-
 test "a repeated time is only reported after any other refusal" with scenarios {
+  command = each("report sea beaches", "events sea beaches")
   repeated = sample_body + sample_grid
-  expect_both_refuse(sealed(repeated), "Harbour: blocked 180-360", refusal_of("Harbour"))
-
-  (body, beach_list, stderr) = each(
-    (repeated, "Cove", "swell: beaches: line 1: expected a name and a colon\n"),
-    (repeated + [1], "Cove: open 0", "swell: sea: it ends partway through its header or a grid\n"),
-  )
-  expect_both_refuse(sealed(body), beach_list, CommandResult { exit_code: 1, stderr })
+  expect run_swell(command, sealed(repeated), "Harbour: blocked 180-360") == unreached("Harbour")
+  expect run_swell(command, sealed(repeated), "Cove")
+    == refusal("beaches: line 1: expected a name and a colon")
+  expect run_swell(command, sealed(repeated + [1]), "Cove: open 0")
+    == refusal("sea: it ends partway through its header or a grid")
 }
 
 test "events refuses what report does, in the same way" with scenarios {
-  grid_file = each("missing", "damaged", "repeated")
-  beach_file = each("absent", "mistaken", "unreached", "beaches")
-  with_tool(() => {
-    write_file("repeated", sealed(sample_body + sample_grid))
-    write_file("damaged", sealed(sample_body + sample_grid + [1]))
-    write_file("mistaken", "Cove: open 0-90\nCove: blocked 10")
-    write_file("unreached", "Harbour: blocked 180-360")
-    refusal = run_command("report {grid_file} {beach_file}")
-    expect refusal.exit_code != 0 and refusal.stdout == ""
-    expect run_command("events {grid_file} {beach_file}") == refusal
-  })
+  repeated = sample_body + sample_grid
+  (grid_file, body) = each(("missing", repeated), ("sea", repeated + [1]), ("sea", repeated))
+  (beach_file, beach_list) = each(
+    ("absent", ""),
+    ("beaches", "Cove: open 0-90\nCove: blocked 10"),
+    ("beaches", "Harbour: blocked 180-360"),
+    ("beaches", "West: open 180-360"),
+  )
+  reported = run_swell("report {grid_file} {beach_file}", sealed(body), beach_list)
+  expect reported.exit_code != 0 and reported.stdout == ""
+  expect run_swell("events {grid_file} {beach_file}", sealed(body), beach_list) == reported
 }
 
 test "the options take whole numbers from 1, and --gap at most 240" with scenarios {
-  with_tool(() => {
-    for option in ["--least 1", "--least 9223372036854775807", "--gap 1", "--gap 240"] {
-      expect run_command("events sea beaches {option}").exit_code == 0
-    }
+  for option in ["--least 1", "--least 9223372036854775807", "--gap 1", "--gap 240"] {
+    expect run_swell("events sea beaches {option}").exit_code == 0
+  }
 
-    wrong = ["0", "-1", "1.5", "6h", ""].flat_map(value => ["--least {value}", "--gap {value}"])
-    for option in wrong + ["--gap 241", "--summary"] {
-      outcome = run_command("events sea beaches {option}")
-      expect outcome.exit_code == 2 and outcome.stdout == ""
-    }
-  })
+  wrong = ["0", "-1", "1.5", "6h", ""].flat_map(value => ["--least {value}", "--gap {value}"])
+  for option in wrong + ["--gap 241", "--summary"] {
+    outcome = run_swell("events sea beaches {option}")
+    expect outcome.exit_code == 2 and outcome.stdout == ""
+  }
 }
 
 // The name and one figure from each row of the closing table, whose heading begins with "All".
@@ -667,20 +585,16 @@ test "events is what a plain model works out, in any order of grids, with report
   var rng = random.new(seed)
   var season = Season.random(edit rng)
   command = "events sea beaches --least {season.least} --gap {season.gap}"
-  with_tool(() => {
-    write_file("sea", packed_exactly(season.layout, season.grids))
-    write_file("beaches", season.beach_list())
-    outcome = run_command(command)
-    expect outcome.exit_code == 0 and outcome.stderr == ""
-    expect plain_lines(outcome.stdout) == season.events()
+  (sea, beach_list) = (packed_exactly(season.layout, season.grids), season.beach_list())
+  outcome = run_swell(command, sea, beach_list)
+  expect outcome.exit_code == 0 and outcome.stderr == ""
+  expect plain_lines(outcome.stdout) == season.events()
 
-    reported = run_command("report sea beaches --summary")
-    expect closing_column(outcome.stdout, 4) == closing_column(reported.stdout, 1)
+  reported = run_swell("report sea beaches --summary", sea, beach_list)
+  expect closing_column(outcome.stdout, 4) == closing_column(reported.stdout, 1)
 
-    rng.shuffle(edit season.grids)
-    write_file("sea", packed_exactly(season.layout, season.grids))
-    expect run_command(command) == outcome
-  })
+  rng.shuffle(edit season.grids)
+  expect run_swell(command, packed_exactly(season.layout, season.grids), beach_list) == outcome
 }
 
 test "a wrap includes its last degree, and the row of 12.0 s" with scenarios {
@@ -721,7 +635,7 @@ test "a wrap includes its last degree, and the row of 12.0 s" with scenarios {
     The old unpacker agrees on every cell: 108 in 1 grid.
 
     """
-  expect_report(sea, beach_list, stdout)
+  expect run_swell("report sea beaches", sea, beach_list) == CommandResult { stdout }
 }
 
 test "each cell wraps by its own period, chop too, and across north" with scenarios {
@@ -760,7 +674,7 @@ test "each cell wraps by its own period, chop too, and across north" with scenar
     The old unpacker agrees on every cell: 72 in 1 grid.
 
     """
-  expect_report(sea, beach_list, stdout)
+  expect run_swell("report sea beaches", sea, beach_list) == CommandResult { stdout }
 }
 
 test "a cell counts once, however many arcs wrap to it" with scenarios {
@@ -780,7 +694,7 @@ test "a cell counts once, however many arcs wrap to it" with scenarios {
     The old unpacker agrees on every cell: 8 in 1 grid.
 
     """
-  expect_report(sea, beach_list, stdout, options: "--summary")
+  expect run_swell("report --summary sea beaches", sea, beach_list) == CommandResult { stdout }
 }
 
 test "wrapped energy counts in a beach's times and totals for an event" with scenarios {
@@ -807,7 +721,7 @@ test "wrapped energy counts in a beach's times and totals for an event" with sce
     The old unpacker agrees on every cell: 216 in 3 grids.
 
     """
-  expect_events("--least 50", sea, beach_list, CommandResult { stdout })
+  expect run_swell("events --least 50 sea beaches", sea, beach_list) == CommandResult { stdout }
 }
 
 const keyhole = "Keyhole: open 91-99, wrap 1\n"
@@ -824,28 +738,21 @@ test "a beach that only wrapping waves reach is accepted with a row of 12.0 s" w
     The old unpacker agrees on every cell: 72 in 1 grid.
 
     """
-  expect_report(sea, keyhole, stdout, options: "--summary")
+  expect run_swell("report --summary sea beaches", sea, keyhole) == CommandResult { stdout }
 }
 
 test "a beach that only wrapping waves reach is refused if every row is shorter" with scenarios {
   sea = packed_cells(Layout { sectors: 36, periods: [100, 119] }, [
     ("2027-01-08T22:00:00Z", [(90, 100, 60), (90, 119, 100)]),
   ])
-  expect_both_refuse(sea, keyhole, refusal_of("Keyhole"))
-}
-
-fn expect_both_refuse(sea: [u8], beach_list: Str, refusal: CommandResult) {
-  with_tool(() => {
-    write_file("sea", sea)
-    write_file("beaches", beach_list)
-    expect run_command("report sea beaches") == refusal
-    expect run_command("events sea beaches") == refusal
-  })
+  command = each("report sea beaches", "events sea beaches")
+  expect run_swell(command, sea, keyhole) == unreached("Keyhole")
 }
 
 test "a beach with a wrap is refused if it has no open arc, or all is blocked" with scenarios {
   clauses = each("wrap 90", "blocked 180-200, wrap 90", "open 91-99, wrap 1, blocked 95")
-  expect_both_refuse(easterly(), "Harbour: {clauses}", refusal_of("Harbour"))
+  command = each("report sea beaches", "events sea beaches")
+  expect run_swell(command, easterly(), "Harbour: {clauses}") == unreached("Harbour")
 }
 
 test "a wrong wrap, or a second one, is reported with its line" with scenarios {
@@ -859,8 +766,8 @@ test "a wrong wrap, or a second one, is reported with its line" with scenarios {
       "a beach can have only one wrap",
     ),
   )
-  stderr = "swell: beaches: line 2: {message}\n"
-  expect_both_refuse(easterly(), beach_list, CommandResult { exit_code: 1, stderr })
+  command = each("report sea beaches", "events sea beaches")
+  expect run_swell(command, easterly(), beach_list) == refusal("beaches: line 2: {message}")
 }
 
 test "long waves don't wrap from a blocked end, but do from any other" with scenarios {
@@ -899,7 +806,7 @@ test "long waves don't wrap from a blocked end, but do from any other" with scen
     The old unpacker agrees on every cell: 36 in 1 grid.
 
     """
-  expect_report(sea, beach_list, stdout)
+  expect run_swell("report sea beaches", sea, beach_list) == CommandResult { stdout }
 }
 
 test "a narrow arc's clear end doesn't wrap back past its blocked one" with scenarios {
@@ -916,13 +823,15 @@ test "a narrow arc's clear end doesn't wrap back past its blocked one" with scen
     The old unpacker agrees on every cell: 36 in 1 grid.
 
     """
-  expect_events("", sea, "Nook: open 100-110, blocked 110, wrap 30\n", CommandResult { stdout })
+  expect run_swell("events sea beaches", sea, "Nook: open 100-110, blocked 110, wrap 30\n")
+    == CommandResult { stdout }
 }
 
 test "a beach whose open arc is blocked from end to end is refused, even with a wrap"
     with scenarios {
   beach_list = "Main Beach: open 40-160\nCove: open 100-120, blocked 100-120, wrap 30\n"
-  expect_both_refuse(easterly(), beach_list, refusal_of("Cove"))
+  command = each("report sea beaches", "events sea beaches")
+  expect run_swell(command, easterly(), beach_list) == unreached("Cove")
 }
 
 test "a beach that's commented out isn't ranked, whatever is unseen before its #" with scenarios {
@@ -946,21 +855,19 @@ test "a beach that's commented out isn't ranked, whatever is unseen before its #
     The old unpacker agrees on every cell: 8 in 2 grids.
 
     """
-  expect_report(sea, beach_list.join(""), stdout, options: "--summary")
+  expect run_swell("report --summary sea beaches", sea, beach_list.join(""))
+    == CommandResult { stdout }
 }
 
 test "distant chop doesn't change whether a valley floor is a beach's swell" with scenarios {
-  with_tool(() => {
-    write_file("beaches", "East: open 80-100")
-    at_east = ["0 0 0 0 0 0 0 0", "0 0 0 1 0 0 0 0"].map(shortest => {
-      rows = [shortest, "0 0 0 0 0 0 0 0", "200 0 0 0 0 0 0 0", "0 60 60 60 200 0 0 0"]
-      write_file("sea", packed_grid(1_799_128_800, [40, 50, 60, 80], rows))
-      plain_lines(run_command("report --summary sea beaches").stdout)[2]
-    })
-
-    expect at_east[0] == "East 0 0% 0 60" or at_east[0] == "East 60 18% 1 0"
-    expect at_east[1] == at_east[0]
+  at_east = ["0 0 0 0 0 0 0 0", "0 0 0 1 0 0 0 0"].map(shortest => {
+    rows = [shortest, "0 0 0 0 0 0 0 0", "200 0 0 0 0 0 0 0", "0 60 60 60 200 0 0 0"]
+    sea = packed_grid(1_799_128_800, [40, 50, 60, 80], rows)
+    plain_lines(run_swell("report --summary sea beaches", sea, "East: open 80-100").stdout)[2]
   })
+
+  expect at_east[0] == "East 0 0% 0 60" or at_east[0] == "East 60 18% 1 0"
+  expect at_east[1] == at_east[0]
 }
 
 test "distant chop doesn't split an unchanged swell into two events" with scenarios {
@@ -969,10 +876,7 @@ test "distant chop doesn't split an unchanged swell into two events" with scenar
     ("2027-01-05T06:00:00Z", swell),
     ("2027-01-05T07:00:00Z", swell + [(30, 40, 1)]),
   ])
-  with_tool(() => {
-    write_file("sea", sea)
-    expect plain_lines(run_command("events sea beaches").stdout).has("Offshore 1 1520 0 1520")
-  })
+  expect plain_lines(run_swell("events sea beaches", sea).stdout).has("Offshore 1 1520 0 1520")
 }
 
 test "a swell whose top becomes a tie stays one event when chop appears" with scenarios {
@@ -1003,5 +907,5 @@ test "a swell whose top becomes a tie stays one event when chop appears" with sc
     The old unpacker agrees on every cell: 216 in 3 grids.
 
     """
-  expect_events("", sea, "Point: open 320-80\n", CommandResult { stdout })
+  expect run_swell("events sea beaches", sea, "Point: open 320-80\n") == CommandResult { stdout }
 }
