@@ -1,12 +1,11 @@
 import random
-import time
 import server/scenarios { CommandResult }
-import ./commands/running { plain_lines, refusal, repeat_at, run_swell, unreached }
 import ./event_model { Season }
 import ./grid { Energy }
 import ./model { Survey, time_text }
 import ./samples { packed_exactly, sample_body, sample_cells, sample_grid, sealed }
-import ./seas { cell_at, drawn }
+import ./commands/inputs { easterly, north_and_south, packed_cells, packed_grid, three_beaches }
+import ./commands/running { plain_lines, refusal, repeat_at, run_swell, unreached }
 
 test "unpack prints every cell" with scenarios {
   stdout = """
@@ -115,15 +114,6 @@ test "a mistake in the beaches is reported with its line" with scenarios {
     == refusal("beaches: line 2: this beach is already listed")
 }
 
-// One grid, as the old packer packs it. The periods are in tenths of a second.
-fn packed_grid(time: u32, periods: [u16], rows: [Str]) -> List<u8> {
-  sea = drawn(rows)
-  header = Header { sectors: u16(sea.layout.sectors), periods }
-  Legacy.pack(header, [Record { time, cells: sea.cells.map(cell => u32(cell)) }])
-}
-
-const north_and_south = "North: open 315-45\nSouth: open 135-225\n"
-
 test "a beach that faces away from a swell over a flat floor gets none of it" with scenarios {
   sea = packed_grid(
     1_799_366_400,
@@ -199,29 +189,6 @@ test "with a zero in the grid and a peak of 1,000, 10 is chop and 11 isn't" with
   expect run_swell("report sea beaches", sea, north_and_south) == CommandResult { stdout }
 }
 
-// 36 sectors, which are empty but for the one at 90°.
-fn easterly() -> List<u8> {
-  packed_grid(1_799_323_200, [120], ["{"0 ".repeat(9)}100{" 0".repeat(26)}"])
-}
-
-test "the first beach that no sector reaches is named, and nothing is printed" with scenarios {
-  (beach_list, name) = each(
-    ("Harbour: blocked 180-360\n", "Harbour"),
-    ("Main: open 40-160\nKeyhole: open 91-99\nHarbour: blocked 180-360\n", "Keyhole"),
-    ("Gully: open 85-94, blocked 95-120\n", "Gully"),
-    ("Main: open 40-160\nCafé Cove: open 0-360, blocked 0-360\n", `"Café Cove"`),
-  )
-  command = each("report sea beaches", "report --summary sea beaches")
-  expect run_swell(command, easterly(), beach_list) == unreached(name)
-}
-
-test "the file's own sectors decide whether a beach is refused, even with no grids" with scenarios {
-  coarse = Legacy.pack(Header { sectors: 36, periods: [120] }, [])
-  fine = Legacy.pack(Header { sectors: 72, periods: [120] }, [])
-  expect run_swell("report sea beaches", coarse, "Keyhole: open 91-99") == unreached("Keyhole")
-  expect run_swell("report sea beaches", fine, "Keyhole: open 91-99").exit_code == 0
-}
-
 test "damage is reported before a beach that no sector reaches" with scenarios {
   expect run_swell("report sea beaches", sealed(sample_body + [1]), "Harbour: blocked 180-360")
     == refusal("sea: it ends partway through its header or a grid")
@@ -261,22 +228,6 @@ test "a blocked degree on a sector's edge shuts it, and empty sectors give 0" wi
     """
   expect run_swell("report sea beaches", easterly(), beach_list) == CommandResult { stdout }
 }
-
-// Each grid is its time, and the bearing, period in tenths and energy of each cell that has any.
-fn packed_cells(layout: Layout, grids: [(Str, List<(Int, u16, Energy)>)]) -> List<u8> {
-  packed_exactly(layout, grids.map(((written, filled)) => {
-    var cells: List<Energy> = List.filled(layout.periods.size * layout.sectors, 0)
-    for (bearing, tenths, energy) in filled { cells[cell_at(layout, bearing, tenths)] = energy }
-    moment = time.parse(written) else panic("it's a time")
-    Grid { layout, time: u32(moment.seconds()), cells }
-  }))
-}
-
-const three_beaches = """
-  Main Beach: open 20-160, blocked 85-95
-  The Point: open 320-10
-  Back Beach: open 110-220
-  """
 
 test "a swell that swings across north reaches one beach and then another" with scenarios {
   sea = packed_cells(Layout { sectors: 12, periods: [50, 80, 100, 120] }, [
@@ -461,16 +412,6 @@ test "--gap sets how long a swell can go unseen" with scenarios {
   expect run_swell("events --gap 16 sea beaches", sea, three_beaches) == CommandResult { stdout }
 }
 
-test "the earliest time that two grids share is named, and nothing is printed" with scenarios {
-  sea = packed_cells(Layout { sectors: 8, periods: [80, 120] }, [
-    ("2027-01-08T21:00:00Z", [(180, 120, 300)]),
-    ("2027-01-08T18:00:00Z", [(180, 120, 100)]),
-    ("2027-01-08T21:00:00Z", [(135, 120, 200)]),
-    ("2027-01-08T18:00:00Z", [(180, 120, 100)]),
-  ])
-  expect run_swell("events sea beaches", sea, three_beaches) == repeat_at("2027-01-08T18:00:00Z")
-}
-
 test "a file with no swells has just the closing table" with scenarios {
   sea = packed_cells(Layout { sectors: 12, periods: [50, 80, 100, 120] }, [
     ("2027-01-16T06:00:00Z", [(60, 50, 100)]),
@@ -502,36 +443,6 @@ test "a file with no grids has just the closing table" with scenarios {
   sea = packed_cells(Layout { sectors: 4, periods: [120] }, [])
   expect run_swell("events sea beaches", sea, north_and_south) == CommandResult { stdout }
 }
-
-test "calm grids with the same time are refused too" with scenarios {
-  calm = ("2106-02-07T06:28:15Z", List<(Int, u16, Energy)>())
-  sea = packed_cells(Layout { sectors: 4, periods: [120] }, [calm, calm])
-  expect run_swell("events sea beaches", sea, north_and_south) == repeat_at("2106-02-07T06:28:15Z")
-}
-
-test "report names the earliest time that two grids share, and prints nothing" with scenarios {
-  sea = packed_cells(Layout { sectors: 4, periods: [120] }, [
-    ("2027-01-14T03:00:00Z", [(0, 120, 100)]),
-    ("2027-01-14T03:00:00Z", [(0, 120, 100)]),
-    ("2027-01-14T02:00:00Z", []),
-    ("2027-01-14T01:00:00Z", [(180, 120, 120)]),
-    ("2027-01-14T02:00:00Z", []),
-  ])
-  command = each("report sea beaches", "events sea beaches")
-  expect run_swell(command, sea, point_and_back) == repeat_at("2027-01-14T02:00:00Z")
-}
-
-test "a summary doesn't rank a beach first by a grid that's there twice" with scenarios {
-  sea = packed_cells(Layout { sectors: 4, periods: [120] }, [
-    ("2027-01-13T10:00:00Z", [(180, 120, 120)]),
-    ("2027-01-13T11:00:00Z", [(0, 120, 100)]),
-    ("2027-01-13T11:00:00Z", [(0, 120, 100)]),
-  ])
-  expect run_swell("report --summary sea beaches", sea, point_and_back)
-    == repeat_at("2027-01-13T11:00:00Z")
-}
-
-const point_and_back = "Point: open 320-80\nBack Beach: open 110-220\n"
 
 test "a repeated time is only reported after any other refusal" with scenarios {
   command = each("report sea beaches", "events sea beaches")
@@ -724,37 +635,6 @@ test "wrapped energy counts in a beach's times and totals for an event" with sce
   expect run_swell("events --least 50 sea beaches", sea, beach_list) == CommandResult { stdout }
 }
 
-const keyhole = "Keyhole: open 91-99, wrap 1\n"
-
-test "a beach that only wrapping waves reach is accepted with a row of 12.0 s" with scenarios {
-  sea = packed_cells(Layout { sectors: 36, periods: [100, 120] }, [
-    ("2027-01-08T23:00:00Z", [(90, 100, 60), (90, 120, 100), (100, 120, 40), (110, 120, 10)]),
-  ])
-  stdout = """
-    All grids  Swell  Share  Swells arriving  Chop
-    Offshore     210   100%                1     0
-      Keyhole    140    66%                1     0
-
-    The old unpacker agrees on every cell: 72 in 1 grid.
-
-    """
-  expect run_swell("report --summary sea beaches", sea, keyhole) == CommandResult { stdout }
-}
-
-test "a beach that only wrapping waves reach is refused if every row is shorter" with scenarios {
-  sea = packed_cells(Layout { sectors: 36, periods: [100, 119] }, [
-    ("2027-01-08T22:00:00Z", [(90, 100, 60), (90, 119, 100)]),
-  ])
-  command = each("report sea beaches", "events sea beaches")
-  expect run_swell(command, sea, keyhole) == unreached("Keyhole")
-}
-
-test "a beach with a wrap is refused if it has no open arc, or all is blocked" with scenarios {
-  clauses = each("wrap 90", "blocked 180-200, wrap 90", "open 91-99, wrap 1, blocked 95")
-  command = each("report sea beaches", "events sea beaches")
-  expect run_swell(command, easterly(), "Harbour: {clauses}") == unreached("Harbour")
-}
-
 test "a wrong wrap, or a second one, is reported with its line" with scenarios {
   (beach_list, message) = each(
     (
@@ -825,13 +705,6 @@ test "a narrow arc's clear end doesn't wrap back past its blocked one" with scen
     """
   expect run_swell("events sea beaches", sea, "Nook: open 100-110, blocked 110, wrap 30\n")
     == CommandResult { stdout }
-}
-
-test "a beach whose open arc is blocked from end to end is refused, even with a wrap"
-    with scenarios {
-  beach_list = "Main Beach: open 40-160\nCove: open 100-120, blocked 100-120, wrap 30\n"
-  command = each("report sea beaches", "events sea beaches")
-  expect run_swell(command, easterly(), beach_list) == unreached("Cove")
 }
 
 test "a beach that's commented out isn't ranked, whatever is unseen before its #" with scenarios {
