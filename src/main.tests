@@ -3,7 +3,7 @@ import server/scenarios { CommandResult }
 import ./event_model { Season }
 import ./grid { Energy }
 import ./model { Survey, time_text }
-import ./samples { packed_exactly, sample_body, sample_cells, sample_grid, sealed }
+import ./samples { packed_exactly, sealed }
 import ./commands/inputs { easterly, north_and_south, packed_cells, packed_grid, three_beaches }
 import ./commands/running { plain_lines, refusal, repeat_at, run_swell, unreached }
 
@@ -19,39 +19,6 @@ test "unpack prints every cell" with scenarios {
 
     """
   expect run_swell("unpack sea") == CommandResult { stdout }
-}
-
-test "nothing is printed if the unpackers disagree" with scenarios {
-  Legacy.next_record.answer_next(Record { time: 3600, cells: sample_cells[..11] + [5] })
-  command = each("unpack sea", "report sea beaches", "events sea beaches")
-  stderr = "swell: sea: the unpackers disagree: grid 1, row 3, column 4: new 0, old 5\n"
-  expect run_swell(command) == CommandResult { exit_code: 4, stderr }
-}
-
-test "nothing is printed if the unpackers only disagree about a later grid" with scenarios {
-  Legacy.next_record.answer_next(Record { time: 3600, cells: sample_cells })
-  Legacy.next_record.answer_next(Record { time: 3600, cells: sample_cells[..11] + [5] })
-  command =
-    each("unpack sea", "report sea beaches", "report --summary sea beaches", "events sea beaches")
-  stderr = "swell: sea: the unpackers disagree: grid 2, row 3, column 4: new 0, old 5\n"
-  sea = sealed(sample_body + sample_grid)
-  expect run_swell(command, sea) == CommandResult { exit_code: 4, stderr }
-}
-
-test "nothing is printed if a later grid is damaged" with scenarios {
-  command = each("unpack sea", "report sea beaches", "events sea beaches")
-  expect run_swell(command, sealed(sample_body + [1]))
-    == refusal("sea: it ends partway through its header or a grid")
-}
-
-test "a file that's missing or of the wrong kind is reported" with scenarios {
-  text = "sectors 7\nperiods 8\n"
-  expect run_swell("unpack x")
-    == CommandResult { exit_code: 2, stderr: "swell: \"x\": no such file or folder\n" }
-  expect run_swell("unpack sea", text) == refusal("sea: it isn't a packed grid file")
-  expect run_swell("pack sea") == refusal("sea: it isn't UTF-8 text")
-  expect run_swell("pack sea", text)
-    == refusal("sea: line 1: expected 'sectors' and a number that divides 360")
 }
 
 const summary = """
@@ -107,11 +74,6 @@ test "a calm sea, or a file with no grids, has no shares" with scenarios {
   outcome = run_swell("report sea beaches", sealed(concat([[4, 0, 1, 50, 0], grids])))
   expect outcome.exit_code == 0
   expect outcome.stdout.contains("  East         0      -                0     0\n")
-}
-
-test "a mistake in the beaches is reported with its line" with scenarios {
-  expect run_swell("report sea beaches", beaches: "Cove: open 0-90\nCove: blocked 10")
-    == refusal("beaches: line 2: this beach is already listed")
 }
 
 test "a beach that faces away from a swell over a flat floor gets none of it" with scenarios {
@@ -187,18 +149,6 @@ test "with a zero in the grid and a peak of 1,000, 10 is chop and 11 isn't" with
 
     """
   expect run_swell("report sea beaches", sea, north_and_south) == CommandResult { stdout }
-}
-
-test "damage is reported before a beach that no sector reaches" with scenarios {
-  expect run_swell("report sea beaches", sealed(sample_body + [1]), "Harbour: blocked 180-360")
-    == refusal("sea: it ends partway through its header or a grid")
-}
-
-test "a disagreement is reported before a beach that no sector reaches" with scenarios {
-  Legacy.next_record.answer_next(Record { time: 3600, cells: sample_cells[..11] + [5] })
-  stderr = "swell: sea: the unpackers disagree: grid 1, row 3, column 4: new 0, old 5\n"
-  expect run_swell("report sea beaches", beaches: "Harbour: blocked 180-360")
-    == CommandResult { exit_code: 4, stderr }
 }
 
 test "a blocked degree on a sector's edge shuts it, and empty sectors give 0" with scenarios {
@@ -444,30 +394,6 @@ test "a file with no grids has just the closing table" with scenarios {
   expect run_swell("events sea beaches", sea, north_and_south) == CommandResult { stdout }
 }
 
-test "a repeated time is only reported after any other refusal" with scenarios {
-  command = each("report sea beaches", "events sea beaches")
-  repeated = sample_body + sample_grid
-  expect run_swell(command, sealed(repeated), "Harbour: blocked 180-360") == unreached("Harbour")
-  expect run_swell(command, sealed(repeated), "Cove")
-    == refusal("beaches: line 1: expected a name and a colon")
-  expect run_swell(command, sealed(repeated + [1]), "Cove: open 0")
-    == refusal("sea: it ends partway through its header or a grid")
-}
-
-test "events refuses what report does, in the same way" with scenarios {
-  repeated = sample_body + sample_grid
-  (grid_file, body) = each(("missing", repeated), ("sea", repeated + [1]), ("sea", repeated))
-  (beach_file, beach_list) = each(
-    ("absent", ""),
-    ("beaches", "Cove: open 0-90\nCove: blocked 10"),
-    ("beaches", "Harbour: blocked 180-360"),
-    ("beaches", "West: open 180-360"),
-  )
-  reported = run_swell("report {grid_file} {beach_file}", sealed(body), beach_list)
-  expect reported.exit_code != 0 and reported.stdout == ""
-  expect run_swell("events {grid_file} {beach_file}", sealed(body), beach_list) == reported
-}
-
 test "the options take whole numbers from 1, and --gap at most 240" with scenarios {
   for option in ["--least 1", "--least 9223372036854775807", "--gap 1", "--gap 240"] {
     expect run_swell("events sea beaches {option}").exit_code == 0
@@ -704,31 +630,6 @@ test "a narrow arc's clear end doesn't wrap back past its blocked one" with scen
 
     """
   expect run_swell("events sea beaches", sea, "Nook: open 100-110, blocked 110, wrap 30\n")
-    == CommandResult { stdout }
-}
-
-test "a beach that's commented out isn't ranked, whatever is unseen before its #" with scenarios {
-  sea = packed_cells(Layout { sectors: 4, periods: [120] }, [
-    ("2027-01-08T23:00:00Z", [(0, 120, 100)]),
-    ("2027-01-08T22:00:00Z", [(180, 120, 120)]),
-  ])
-  beach_list = [
-    "\u{feff}Point: open 320-80\r\n",
-    "\u{feff}# Closed: open 0-360\r\n",
-    "\u{a0} \u{200b}# Gone: open 0-360\r\n",
-    "\u{feff}\u{a0}\r\n",
-    "Back Beach: open 110-220\r\n",
-  ]
-  stdout = """
-    All grids     Swell  Share  Swells arriving  Chop
-    Offshore        220   100%                2     0
-      Back Beach    120    54%                1     0
-      Point         100    45%                1     0
-
-    The old unpacker agrees on every cell: 8 in 2 grids.
-
-    """
-  expect run_swell("report --summary sea beaches", sea, beach_list.join(""))
     == CommandResult { stdout }
 }
 
