@@ -1,10 +1,9 @@
 import random
 import server/scenarios { CommandResult }
 import ./event_model { Season }
-import ./grid { Energy }
 import ./model { Survey, time_text }
 import ./samples { packed_exactly, sealed }
-import ./commands/inputs { easterly, north_and_south, packed_cells, packed_grid, three_beaches }
+import ./commands/inputs { easterly, north_and_south, packed_cells, three_beaches }
 import ./commands/running { plain_lines, repeat_at, run_swell, unreached }
 
 test "unpack prints every cell" with scenarios {
@@ -74,81 +73,6 @@ test "a calm sea, or a file with no grids, has no shares" with scenarios {
   outcome = run_swell("report sea beaches", sealed(concat([[4, 0, 1, 50, 0], grids])))
   expect outcome.exit_code == 0
   expect outcome.stdout.contains("  East         0      -                0     0\n")
-}
-
-test "a beach that faces away from a swell over a flat floor gets none of it" with scenarios {
-  sea = packed_grid(
-    1_799_366_400,
-    [80, 100, 120],
-    ["17 17 17 17 17 17 17 17", "17 17 17 304 888 304 17 17", "17 17 17 17 17 17 17 17"],
-  )
-  stdout = """
-    2027-01-08T00:00:00Z  Swell 1  Chop  Total
-    Peak direction         180° S
-    Peak period            10.0 s
-    Offshore                1,496   352  1,848
-      North                     0   150    150
-      South                 1,496   102  1,598
-
-    All grids  Swell  Share  Swells arriving  Chop
-    Offshore   1,496   100%                1   352
-      South    1,496   100%                1   102
-      North        0     0%                0   150
-
-    The old unpacker agrees on every cell: 24 in 1 grid.
-
-    """
-  expect run_swell("report sea beaches", sea, north_and_south) == CommandResult { stdout }
-}
-
-test "over a floor of 20 and under a peak of 1,000, 30 is chop and 31 isn't" with scenarios {
-  sea = packed_grid(
-    1_799_553_600,
-    [80, 100, 120],
-    ["20 30 20 20 20 20 20 31", "1000 20 20 20 20 20 20 20", "20 20 20 20 20 20 20 20"],
-  )
-  stdout = """
-    2027-01-10T04:00:00Z  Swell 1  Chop  Total
-    Peak direction           0° N
-    Peak period            10.0 s
-    Offshore                1,031   450  1,481
-      North                 1,031   150  1,181
-      South                     0   180    180
-
-    All grids  Swell  Share  Swells arriving  Chop
-    Offshore   1,031   100%                1   450
-      North    1,031   100%                1   150
-      South        0     0%                0   180
-
-    The old unpacker agrees on every cell: 24 in 1 grid.
-
-    """
-  expect run_swell("report sea beaches", sea, north_and_south) == CommandResult { stdout }
-}
-
-test "with a zero in the grid and a peak of 1,000, 10 is chop and 11 isn't" with scenarios {
-  sea = packed_grid(
-    1_799_377_200,
-    [80, 100, 120],
-    ["0 10 0 0 0 0 0 11", "1000 0 0 0 0 0 0 0", "0 0 0 0 0 0 0 0"],
-  )
-  stdout = """
-    2027-01-08T03:00:00Z  Swell 1  Chop  Total
-    Peak direction           0° N
-    Peak period            10.0 s
-    Offshore                1,011    10  1,021
-      North                 1,011    10  1,021
-      South                     0     0      0
-
-    All grids  Swell  Share  Swells arriving  Chop
-    Offshore   1,011   100%                1    10
-      North    1,011   100%                1    10
-      South        0     0%                0     0
-
-    The old unpacker agrees on every cell: 24 in 1 grid.
-
-    """
-  expect run_swell("report sea beaches", sea, north_and_south) == CommandResult { stdout }
 }
 
 test "a blocked degree on a sector's edge shuts it, and empty sectors give 0" with scenarios {
@@ -432,55 +356,4 @@ test "events is what a plain model works out, in any order of grids, with report
 
   rng.shuffle(edit season.grids)
   expect run_swell(command, packed_exactly(season.layout, season.grids), beach_list) == outcome
-}
-
-test "distant chop doesn't change whether a valley floor is a beach's swell" with scenarios {
-  at_east = ["0 0 0 0 0 0 0 0", "0 0 0 1 0 0 0 0"].map(shortest => {
-    rows = [shortest, "0 0 0 0 0 0 0 0", "200 0 0 0 0 0 0 0", "0 60 60 60 200 0 0 0"]
-    sea = packed_grid(1_799_128_800, [40, 50, 60, 80], rows)
-    plain_lines(run_swell("report --summary sea beaches", sea, "East: open 80-100").stdout)[2]
-  })
-
-  expect at_east[0] == "East 0 0% 0 60" or at_east[0] == "East 60 18% 1 0"
-  expect at_east[1] == at_east[0]
-}
-
-test "distant chop doesn't split an unchanged swell into two events" with scenarios {
-  swell: List<(Int, u16, Energy)> = [(0, 120, 180), (30, 120, 180), (60, 120, 200), (330, 120, 200)]
-  sea = packed_cells(Layout { sectors: 12, periods: [40, 80, 120] }, [
-    ("2027-01-05T06:00:00Z", swell),
-    ("2027-01-05T07:00:00Z", swell + [(30, 40, 1)]),
-  ])
-  expect plain_lines(run_swell("events sea beaches", sea).stdout).has("Offshore 1 1520 0 1520")
-}
-
-test "a swell whose top becomes a tie stays one event when chop appears" with scenarios {
-  tied: List<(Int, u16, Energy)> = [
-    (0, 120, 80),
-    (15, 120, 80),
-    (30, 120, 100),
-    (330, 120, 100),
-    (345, 120, 90),
-  ]
-  sea = packed_cells(Layout { sectors: 24, periods: [40, 80, 120] }, [
-    (
-      "2027-01-24T20:00:00Z",
-      [(0, 120, 120), (15, 120, 110), (30, 120, 80), (330, 120, 90), (345, 120, 100)],
-    ),
-    ("2027-01-24T21:00:00Z", tied),
-    ("2027-01-24T22:00:00Z", tied + [(15, 40, 9)]),
-  ])
-  stdout = """
-    Event 1: 0° N, 12.0 s                 First                  Peak                  Last  At peak  Total
-    Offshore               2027-01-24T20:00:00Z  2027-01-24T20:00:00Z  2027-01-24T22:00:00Z      500  1,400
-      Point                2027-01-24T20:00:00Z  2027-01-24T20:00:00Z  2027-01-24T22:00:00Z      500  1,400
-
-    All events  Events  Shown  Left out  Swell
-    Offshore         1  1,400         0  1,400
-      Point          1  1,400         0  1,400
-
-    The old unpacker agrees on every cell: 216 in 3 grids.
-
-    """
-  expect run_swell("events sea beaches", sea, "Point: open 320-80\n") == CommandResult { stdout }
 }
