@@ -1,23 +1,10 @@
+// What `report` prints.
 import random
 import server/scenarios { CommandResult }
-import ./model { Survey, time_text }
-import ./samples { sealed }
-import ./commands/inputs { easterly }
-import ./commands/running { plain_lines, repeat_at, run_swell, unreached }
-
-test "unpack prints every cell" with scenarios {
-  stdout = """
-    sectors 4
-    periods 5.0 10.0 30.0
-
-    grid 1970-01-01T01:00:00Z
-    7 0 0 255
-    0 0 0 0
-    0 1000 12 0
-
-    """
-  expect run_swell("unpack sea") == CommandResult { stdout }
-}
+import ../model { Survey, time_text }
+import ../samples { sealed }
+import ./inputs { easterly }
+import ./running { plain_lines, repeat_at, run_swell, unreached }
 
 const summary = """
   All grids  Swell  Share  Swells arriving  Chop
@@ -42,29 +29,6 @@ test "report prints each grid, and then the beaches in order" with scenarios {
     """
   expect run_swell("report sea beaches") == CommandResult { stdout }
   expect run_swell("report --summary sea beaches") == CommandResult { stdout: summary }
-}
-
-test "the whole report is what a plain model works out" (seed: u64, is_summary: Bool)
-    with scenarios {
-  var rng = random.new(seed)
-  var survey = Survey.random(edit rng)
-  command = "report sea beaches{if is_summary { " --summary" } else { "" }}"
-  var outcome = run_swell(command, survey.packed(), survey.beach_list())
-
-  // Each beach that nothing reaches is refused in turn, until the list is good.
-  while survey.mend_unreached() is some(name) {
-    expect outcome == unreached(name)
-    outcome = run_swell(command, survey.packed(), survey.beach_list())
-  }
-
-  // Then so is each time that two grids share.
-  while survey.mend_repeated() is some(seconds) {
-    expect outcome == repeat_at(time_text(seconds))
-    outcome = run_swell(command, survey.packed(), survey.beach_list())
-  }
-
-  expect outcome.exit_code == 0 and outcome.stderr == ""
-  expect plain_lines(outcome.stdout) == survey.report(is_summary)
 }
 
 test "a calm sea, or a file with no grids, has no shares" with scenarios {
@@ -100,4 +64,27 @@ test "a blocked degree on a sector's edge shuts it, and empty sectors give 0" wi
 
     """
   expect run_swell("report sea beaches", easterly(), beach_list) == CommandResult { stdout }
+}
+
+test "the whole report is what a plain model works out" (seed: u64, is_summary: Bool)
+    with scenarios {
+  var rng = random.new(seed)
+  var survey = Survey.random(edit rng)
+  command = "report sea beaches{if is_summary { " --summary" } else { "" }}"
+  var outcome = run_swell(command, survey.packed(), survey.beach_list())
+
+  // Each beach that nothing reaches is refused in turn, until the list is good.
+  while survey.mend_unreached() is some(name) {
+    expect outcome == unreached(name)
+    outcome = run_swell(command, survey.packed(), survey.beach_list())
+  }
+
+  // Then so is each time that two grids share.
+  while survey.mend_repeated() is some(seconds) {
+    expect outcome == repeat_at(time_text(seconds))
+    outcome = run_swell(command, survey.packed(), survey.beach_list())
+  }
+
+  expect outcome.exit_code == 0 and outcome.stderr == ""
+  expect plain_lines(outcome.stdout) == survey.report(is_summary)
 }
