@@ -9,6 +9,12 @@ test "a mistake in the beaches is reported with its line" with scenarios {
     == refusal("beaches: line 2: this beach is already listed")
 }
 
+test "a name that differs only in case and spaces is already listed" with scenarios {
+  beach_list = "Main Beach: open 40-160\n# The other end\nMAIN  beach: blocked 85-95\n"
+  expect run_swell("report sea beaches", beaches: beach_list)
+    == refusal("beaches: line 3: this beach is already listed")
+}
+
 test "a beach that's commented out isn't ranked, whatever is unseen before its #" with scenarios {
   sea = packed_cells(Layout { sectors: 4, periods: [120] }, [
     ("2027-01-08T23:00:00Z", [(0, 120, 100)]),

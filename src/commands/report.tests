@@ -1,9 +1,10 @@
 // What `report` prints.
 import random
 import server/scenarios { CommandResult }
+import ../grid { Layout }
 import ../model { Survey, time_text }
 import ../samples { sealed }
-import ./inputs { easterly }
+import ./inputs { easterly, north_and_south, packed_cells }
 import ./running { plain_lines, repeat_at, run_swell, unreached }
 
 const summary = """
@@ -29,6 +30,27 @@ test "report prints each grid, and then the beaches in order" with scenarios {
     """
   expect run_swell("report sea beaches") == CommandResult { stdout }
   expect run_swell("report --summary sea beaches") == CommandResult { stdout: summary }
+}
+
+test "a grid with only chop has no peak's rows, and no shares" with scenarios {
+  sea = packed_cells(Layout { sectors: 4, periods: [50, 120] }, [
+    ("2027-01-08T19:00:00Z", [(180, 50, 40)]),
+  ])
+  stdout = """
+    2027-01-08T19:00:00Z  Chop  Total
+    Offshore                40     40
+      North                  0      0
+      South                 40     40
+
+    All grids  Swell  Share  Swells arriving  Chop
+    Offshore       0      -                0    40
+      North        0      -                0     0
+      South        0      -                0    40
+
+    The old unpacker agrees on every cell: 8 in 1 grid.
+
+    """
+  expect run_swell("report sea beaches", sea, north_and_south) == CommandResult { stdout }
 }
 
 test "a calm sea, or a file with no grids, has no shares" with scenarios {
