@@ -13,8 +13,9 @@ import ./grid_text
 import ./legacy { Header, Legacy, Record }
 import ./packed { Damage }
 import ./passages { Least }
+import ./repeats { has_no_repeats }
 import ./report
-import ./timeline { Place, RepeatedTime, Sighting, energy_in, has_twice, swell_in }
+import ./timeline { Place, Sighting, energy_in, swell_in }
 
 // Reads a surf club's packed wave records.
 type Command =
@@ -76,8 +77,10 @@ fn exposed(beach_file: cli.File, listed: [Beach], layout: Layout) -> List<Exposu
   }
 }
 
-fn repeat_failure(file: cli.File, repeated: RepeatedTime) -> Failure {
-  failure(:invalid_input, "{file}: two grids have the time {timestamp_of(repeated.time)}")
+fn refuse_repeats(file: cli.File, grids: CheckedFile) {
+  repeats.check_no_repeats(grids.times) catch e {
+    fail failure(:invalid_input, "{file}: two grids have the time {timestamp_of(e.time)}")
+  }
 }
 
 // This is the grid that the old unpacker read at this place in the file, cell for cell.
@@ -85,40 +88,54 @@ spec fn was_compared(index: Int, sea: Grid) -> Bool {
   crosscheck.old_unpacker_gave(index, StoredGrid { time: sea.time, cells: sea.cells })
 }
 
-fn compare_beaches(grid_file: cli.File, beach_file: cli.File, options: ReportOptions) {
-  claim before io.with_stdout(_) { crosscheck.check returned _ }
+// These are the beaches in the list, and each can get energy from one of the file's sectors, even
+// if it has no grids.
+spec fn is_listed_coast(coast: [Exposure], layout: Layout) -> Bool {
+  last beach_text.parse returned listed
+    and coast.map(exposure => exposure.beach) == listed
+    and every exposure in coast { is_reachable(exposure.beach, layout) }
+}
 
-  // The report is worked out from every grid that the old unpacker read, once each and in order.
+// What `report` or `events` is asked to work out from the grids and the beaches.
+type Question = report(ReportOptions) | events(EventOptions)
+
+// Both commands begin here, so they refuse the same things in the same order.
+fn answer(question: Question, grid_file: cli.File, beach_file: cli.File) {
+  // Nothing is printed until the unpackers have agreed, or for a file that repeats a time. So no
+  // ranking counts a time twice.
+  claim before io.with_stdout(_) {
+    last crosscheck.check returned grids and has_no_repeats(grids.times)
+  }
+
+  // The answer is worked out from every grid that the old unpacker read, once each and in order.
   claim before comparison.conditions(sea, _) { was_compared(comparison.conditions.calls.size, sea) }
   claim if succeeds {
     comparison.conditions.calls.size == Legacy.next_record.calls.size - 1
   }
 
-  // It compares the beaches as they were listed.
+  // It's for the beaches as they were listed.
   claim before beach_text.parse(parsed) {
     last read_text(beach_file) returned whole and parsed == whole
   }
 
-  claim before print_report(_, coast, _, _) {
-    last beach_text.parse returned listed and coast.map(exposure => exposure.beach) == listed
-  }
-
-  // Every beach in a report can get energy from one of the file's sectors, even with no grids.
-  claim before print_report(grids, coast, _, _) {
-    every exposure in coast { is_reachable(exposure.beach, grids.layout) }
-  }
-
-  // No ranking counts a time twice, since nothing is printed for a file that repeats one.
-  claim before io.with_stdout(_) {
-    last crosscheck.check returned grids and every time: u32 { not has_twice(grids.times, time) }
+  claim before print_report(grids, coast, _, _) { is_listed_coast(coast, grids.layout) }
+  claim before follow_swells(grids, coast, options) {
+    is_listed_coast(coast, grids.layout)
+      and question == :events(options)
+      and last crosscheck.check returned file
+      and grids.layout == file.layout
   }
 
   listed = read_beaches(beach_file)
   bytes = read_bytes(grid_file)
   grids = checked(grid_file, bytes)
   coast = exposed(beach_file, listed, grids.layout)
-  timeline.check_no_repeats(grids.times) catch e { fail repeat_failure(grid_file, e) }
-  io.with_stdout(print => print_report(grids, coast, options, print))
+  refuse_repeats(grid_file, grids)
+
+  match question {
+    :report(options) => io.with_stdout(print => print_report(grids, coast, options, print))
+    :events(options) => follow_swells(grids, coast, options)
+  }
 }
 
 fn print_report(
@@ -186,29 +203,12 @@ spec fn swell_found(place: Place) -> Int {
   })
 }
 
-fn follow_swells(grid_file: cli.File, beach_file: cli.File, options: EventOptions) {
-  claim before io.with_stdout(_) {
-    crosscheck.check returned _ and timeline.in_time_order returned _
-  }
+fn follow_swells(grids: CheckedFile, coast: [Exposure], options: EventOptions) {
+  proved require has_no_repeats(grids.times)
 
-  // The events are worked out from every grid that the old unpacker read, once each.
-  claim before comparison.conditions(sea, _) { was_compared(comparison.conditions.calls.size, sea) }
-  claim if succeeds {
-    comparison.conditions.calls.size == Legacy.next_record.calls.size - 1
-  }
-
-  // They're for the beaches as they were listed, and the rows have those beaches' names.
-  claim before beach_text.parse(parsed) {
-    last read_text(beach_file) returned whole and parsed == whole
-  }
-
-  claim before sightings_in(_, coast) {
-    last beach_text.parse returned listed and coast.map(exposure => exposure.beach) == listed
-  }
-
-  claim before print_events(_, named, _, _, _) {
-    last beach_text.parse returned listed and named == listed
-  }
+  // The events are for these beaches, and the rows have their names.
+  claim before sightings_in(_, exposures) { exposures == coast }
+  claim before print_events(_, named, _, _, _) { named == coast.map(exposure => exposure.beach) }
 
   // Each step is given all that the one before it found, and the options as they were given.
   claim before timeline.in_time_order(unsorted) {
@@ -219,8 +219,7 @@ fn follow_swells(grid_file: cli.File, beach_file: cli.File, options: EventOption
     last timeline.in_time_order returned sorted
       and followed == sorted
       and gap == options.gap
-      and last crosscheck.check returned file
-      and layout == file.layout
+      and layout == grids.layout
   }
 
   claim before print_events(_, _, all_events, least, _) {
@@ -232,15 +231,9 @@ fn follow_swells(grid_file: cli.File, beach_file: cli.File, options: EventOption
     every place: Place { energy_of_all(all_events, place) == swell_found(place) }
   }
 
-  listed = read_beaches(beach_file)
-  bytes = read_bytes(grid_file)
-  grids = checked(grid_file, bytes)
-  coast = exposed(beach_file, listed, grids.layout)
-  sightings = timeline.in_time_order(sightings_in(grids, coast)) catch e {
-    fail repeat_failure(grid_file, e)
-  }
-
+  sightings = timeline.in_time_order(sightings_in(grids, coast))
   all_events = events.follow(grids.layout, sightings, options.gap)
+  listed = coast.map(exposure => exposure.beach)
   io.with_stdout(print => print_events(grids, listed, all_events, options.least, print))
 }
 
@@ -329,11 +322,11 @@ fn pack(file: cli.File) {
 fn run(command: Command) {
   // Otherwise a command could print before its check, and still keep its claim on `with_stdout`.
   claim never uses Console except [io.with_stdout]
-  claim never uses io.with_stdout except [compare_beaches, follow_swells, unpack, pack]
+  claim never uses io.with_stdout except [answer, unpack, pack]
 
   match command {
-    :report(grids, beach_file, options) => compare_beaches(grids, beach_file, options)
-    :events(grids, beach_file, options) => follow_swells(grids, beach_file, options)
+    :report(grids, beach_file, options) => answer(:report(options), grids, beach_file)
+    :events(grids, beach_file, options) => answer(:events(options), grids, beach_file)
     :unpack(grids) => unpack(grids)
     :pack(text) => pack(text)
   }

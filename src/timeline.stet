@@ -1,6 +1,7 @@
 // Each grid's swells, in order of time. Only their figures are kept, so that the grids never all
 // have to be in memory.
 import ./comparison { Conditions }
+import ./repeats { has_no_repeats }
 
 // A beach is named by its index in the list of beaches.
 pub type Place = offshore | beach(Size)
@@ -78,68 +79,21 @@ pub fn Sighting.energy_at(self, place: Place) -> Int {
   }
 }
 
-// The earliest time that two grids share.
-pub data RepeatedTime { time: u32 }
-
-pub spec fn has_twice(times: [u32], time: u32) -> Bool {
-  any later in 0..times.size {
-    any earlier in 0..later { times[earlier] == time and times[later] == time }
-  }
-}
-
-pub fn check_no_repeats(times: [u32]) {
-  claim if fails RepeatedTime(repeated) { has_twice(times, repeated.time) }
-  claim every time: u32 {
-    if has_twice(times, time) { fails RepeatedTime(repeated) and repeated.time <= time }
-  }
-
-  sorted = times.sorted()
-  for at in 1..sorted.size {
-    if sorted[at - 1] == sorted[at] { fail RepeatedTime { time: sorted[at] } }
-  }
-}
-
-spec fn is_repeated(sightings: [Sighting], time: u32) -> Bool {
-  any later in 0..sightings.size {
-    any earlier in 0..later {
-      sightings[earlier].time == time and sightings[later].time == time
-    }
-  }
-}
-
-proof fn repeats_stay(a: [Sighting], b: [Sighting], time: u32) {
-  require is_permutation(a, b)
-  claim is_repeated(a, time) == is_repeated(b, time)
-}
-
 pub fn in_time_order(take sightings: List<Sighting>) -> List<Sighting> {
-  claim if succeeds {
-    is_permutation(result, old sightings) and is_in_time_order(result)
-  }
-
-  claim if fails RepeatedTime(repeated) { is_repeated(old sightings, repeated.time) }
-  claim every time: u32 {
-    if is_repeated(old sightings, time) { fails RepeatedTime(repeated) and repeated.time <= time }
-  }
+  proved require has_no_repeats(sightings.map(sighting => sighting.time))
+  claim is_permutation(result, old sightings) and is_in_time_order(result)
 
   sightings.sort_by(sighting => sighting.time)
-  check_no_repeats(sightings.map(sighting => sighting.time))
   sightings
 }
 
-// The order of a file's grids changes neither the timeline nor the time that's refused.
+// The order of a file's grids doesn't change the timeline.
 pub proof fn order_is_ignored(a: List<Sighting>, b: List<Sighting>) {
-  require is_permutation(a, b)
+  require is_permutation(a, b) and has_no_repeats(a.map(sighting => sighting.time))
   claim if in_time_order(a) returns x {
     if in_time_order(b) returns y { x == y }
   }
 
-  claim if in_time_order(a) fails RepeatedTime(x) {
-    in_time_order(b) fails RepeatedTime(y) and x == y
-  }
-
-  if in_time_order(a) fails RepeatedTime(x) { repeats_stay(a, b, x.time) }
-  if in_time_order(b) fails RepeatedTime(y) { repeats_stay(a, b, y.time) }
   if in_time_order(a) returns x and in_time_order(b) returns y {
     permutation_sorted(x, y, (p, q) => p.time < q.time)
   }

@@ -22,4 +22,3 @@ fn calm_at(times: [u32]) -> List<Sighting> { times.map(time => Sighting { time, 
 
 expect in_time_order([]) == []
 expect in_time_order(calm_at([4_294_967_295, 0, 1])) == calm_at([0, 1, 4_294_967_295])
-expect in_time_order(calm_at([9, 9, 5, 1, 5])) fails RepeatedTime { time: 5 }
