@@ -1,7 +1,5 @@
 import ./legacy { Legacy }
-import ./samples { sample_body, sample_cells, sample_grid, sealed }
-
-type Packable = u32 where it <= 16_711_425
+import ./samples { Packable, record_of, sample_body, sample_cells, sample_grid, sealed }
 
 test "the unpackers agree on whatever the old packer writes" (grids: List<(u32, [Packable?; 12])>) {
   records =
@@ -15,10 +13,7 @@ test "the unpackers agree on whatever the old packer writes" (grids: List<(u32, 
 
   // The second reading hands out the old unpacker's cells too.
   var unpacker = Unpacker.open(file)
-  for next in checked.each_grid() {
-    shown = Record { time: next.time, cells: next.cells.map(cell => u32(cell)) }
-    expect unpacker.next_record() == shown
-  }
+  for next in checked.each_grid() { expect unpacker.next_record() == record_of(next) }
 }
 
 test "the unpackers agree on the widest rows, wherever a long run of zeros ends" {
@@ -26,6 +21,14 @@ test "the unpackers agree on the widest rows, wherever a long run of zeros ends"
   cells[each(0, 254, 255, 256, 359, 360, 719)] = 16_711_425
   file = Legacy.pack(Header { sectors: 360, periods: [80, 120] }, [Record { time: 0, cells }])
   expect check(file).each_grid().map(next => next.cells.map(cell => u32(cell))) == [cells]
+}
+
+test "the unpackers agree on rows whose scale is larger than it needs to be" {
+  scale: u16 = each(1, 300, 65_535)
+  (low, high) = (u8(scale % 256), u8(scale / 256))
+  file = sealed([2, 0, 2, 50, 0, 80, 0, 0, 0, 0, 0, low, high, 0, 1, 0, 1, low, high, 2, 30])
+  expect check(file).each_grid().map(next => next.cells.map(cell => Int(cell)))
+    == [[0, 0, 2 * Int(scale), 30 * Int(scale)]]
 }
 
 // They agree if both read the same cells, or if both refuse the file.

@@ -1,5 +1,5 @@
 // These tests run the real C code.
-import ./samples { sample_body, sample_cells, sealed }
+import ./samples { Packable, sample_body, sample_cells, sealed }
 
 const sample_header = Header { sectors: 4, periods: [50, 100, 300] }
 
@@ -24,8 +24,6 @@ test "the unpacker reads a file that was written by hand" {
   expect unpacker.next_record() == Record { time: 3600, cells: sample_cells }
   expect unpacker.next_record() is none
 }
-
-type Packable = u32 where it <= 16_711_425
 
 test "packing moves a cell by no more than half its row's scale" (row: [Packable; 6]) {
   cells = row.map(cell => u32(cell))

@@ -3,14 +3,12 @@
 import random { Rng }
 import time
 import ./grid { Energy, Grid, Layout }
-import ./samples { sealed }
 import ./swells { Owner }
 
 pub data Clause { kind: Text, from: Int, length: Int }
 pub data Place { name: Text, clauses: List<Clause>, wrap: Int? = none }
 
-// `codes` has each grid's rows, as they're packed.
-pub data Survey { layout: Layout, grids: List<Grid>, codes: List<List<u8>>, places: List<Place> }
+pub data Survey { layout: Layout, grids: List<Grid>, places: List<Place> }
 
 pub const offshore = Place {
   name: "Offshore",
@@ -19,7 +17,7 @@ pub const offshore = Place {
 
 pub fn pick(edit rng: Rng, choices: [Int]) -> Int { choices[rng.below(choices.size)] }
 
-// Makes up some grids and beaches. It packs the grids itself, so that no cell is rounded.
+// Makes up some grids and beaches. Each row can be packed exactly.
 pub fn Survey.random(edit rng: Rng) -> Survey {
   periods: List<u16> = [69, 70, 95, 119, 120, 130]
   layout = Layout {
@@ -27,17 +25,18 @@ pub fn Survey.random(edit rng: Rng) -> Survey {
     periods: periods[..pick(edit rng, [1, 2, 3, 4, 5, 5, 6, 6])],
   }
 
-  var codes = List<List<u8>>(), grids = List<Grid>()
+  var grids = List<Grid>()
   for _ in 0..rng.below(5) {
     seconds = u32(pick(edit rng, [0, 3600, 1_800_000_000, 4_294_967_295]))
     scale = pick(edit rng, [1, 1, 300, 65_535])
-    var body = List<u8>()
-    cells = layout.periods.flat_map(_ => random_row(edit rng, layout.sectors, scale, edit body))
+    cells: List<Energy> = List.filled_by(layout.periods.size * layout.sectors, _ => {
+      scale * pick(edit rng, [0, 0, 0, 0, 1, 1, 2, 30, 60, 255])
+    })
+
     grids.push(Grid { layout, time: seconds, cells })
-    codes.push(body)
   }
 
-  Survey { layout, grids, codes, places: random_places(edit rng) }
+  Survey { layout, grids, places: random_places(edit rng) }
 }
 
 pub fn random_places(edit rng: Rng) -> List<Place> {
@@ -46,19 +45,6 @@ pub fn random_places(edit rng: Rng) -> List<Place> {
     clauses: random_clauses(edit rng),
     wrap: if rng.below(2) == 0 { 1 + rng.below(90) } else { none },
   })
-}
-
-fn random_row(edit rng: Rng, sectors: Int, scale: Int, edit body: List<u8>) -> List<Energy> {
-  body.put_le16(u16(scale))
-  var cells = List<Energy>()
-  for _ in 0..sectors {
-    level = pick(edit rng, [0, 0, 0, 0, 1, 1, 2, 30, 60, 255])
-    body.push(u8(level))
-    if level == 0 { body.push(1) }
-    cells.push(level * scale)
-  }
-
-  cells
 }
 
 // A block seldom falls on an open arc's end by chance, so some are put on one, or just beside it.
@@ -80,19 +66,6 @@ fn random_clause(edit rng: Rng) -> Clause {
     from: rng.below(360),
     length: rng.below(if is_open { 360 } else { 60 }),
   }
-}
-
-pub fn Survey.packed(self) -> List<u8> {
-  var body = List<u8>()
-  body.put_le16(u16(@layout.sectors))
-  body.push(u8(@layout.periods.size))
-  for period in @layout.periods { body.put_le16(period) }
-  for at, sea in @grids {
-    body.put_le32(sea.time)
-    body.extend(@codes[at])
-  }
-
-  sealed(body)
 }
 
 pub fn Survey.beach_list(self) -> Text { listing(@places) }

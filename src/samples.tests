@@ -1,12 +1,26 @@
-// Packed files that are written by hand from FORMAT.md, for testing both unpackers.
+// Packed files for tests. All but the old packer's are written by hand from FORMAT.md, so that they
+// can test both unpackers.
 import crc
-import ./grid { Grid, Layout }
+import ./grid { Energy, Grid, Layout }
+import ./legacy { Header, Legacy, Record }
+
+// An energy that the old packer accepts.
+pub type Packable = u32 where it <= 16_711_425
 
 // Puts the magic number before `body`, and the right checksum after it.
 pub fn sealed(body: [u8]) -> List<u8> {
   var file = concat(["SWG1", body])
   file.put_le32(crc.crc32(0, file))
   file
+}
+
+pub fn record_of(sea: Grid) -> Record {
+  Record { time: sea.time, cells: sea.cells.map(cell => u32(cell)) }
+}
+
+pub fn packed_by_old_packer(layout: Layout, grids: [Grid]) -> List<u8> {
+  header = Header { sectors: u16(layout.sectors), periods: layout.periods }
+  Legacy.pack(header, grids.map(record_of))
 }
 
 // Unlike the old packer, this gives each row a scale that divides its cells, so none is rounded.
@@ -19,8 +33,7 @@ pub fn packed_exactly(layout: Layout, grids: [Grid]) -> List<u8> {
   for sea in grids {
     body.put_le32(sea.time)
     for row in sea.cells.chunks(layout.sectors) {
-      var scale = 0
-      for energy in row { scale = scale.gcd(energy) }
+      scale = exact_scale(row)
       body.put_le16(u16(scale))
       if scale == 0 { continue }
       for energy in row {
@@ -31,6 +44,14 @@ pub fn packed_exactly(layout: Layout, grids: [Grid]) -> List<u8> {
   }
 
   sealed(body)
+}
+
+// The largest scale that fits in two bytes and divides every cell, or 0 for a row of zeros.
+fn exact_scale(row: [Energy]) -> Int {
+  var common = 0, parts = 1
+  for energy in row { common = common.gcd(energy) }
+  while common % parts != 0 or common / parts > 65_535 { parts += 1 }
+  common / parts
 }
 
 pub const sample_body: List<u8> = [

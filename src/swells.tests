@@ -1,7 +1,7 @@
 import random
 import ./grid { max_energy }
-import ./legacy { Header, Legacy, Record }
 import ./packed { Reader }
+import ./samples { packed_by_old_packer }
 import ./seas { Low, drawn, patchy_sea, random_sea, sea_of }
 
 fn tally_of(rows: [Str]) -> Tally {
@@ -69,8 +69,7 @@ test "a sea that's all within the margin is chop, even at the greatest energy" {
 }
 
 fn packed_and_unpacked(sea: Grid) -> Grid {
-  header = Header { sectors: u16(sea.layout.sectors), periods: sea.layout.periods }
-  file = Legacy.pack(header, [Record { time: sea.time, cells: sea.cells.map(cell => u32(cell)) }])
+  file = packed_by_old_packer(sea.layout, [sea])
   var reader = Reader.open(file)
   reader.next_grid() else panic("the file has a grid")
 }

@@ -1,15 +1,14 @@
 // Packed files and lists of beaches for the tests in this folder.
 import time
 import ../grid { Energy, Grid, Layout }
-import ../legacy { Header, Legacy, Record }
-import ../samples { packed_exactly }
+import ../samples { packed_by_old_packer, packed_exactly }
 import ../seas { cell_at, drawn }
 
 // One grid, as the old packer packs it. The periods are in tenths of a second.
 pub fn packed_grid(time: u32, periods: [u16], rows: [Str]) -> List<u8> {
   sea = drawn(rows)
-  header = Header { sectors: u16(sea.layout.sectors), periods }
-  Legacy.pack(header, [Record { time, cells: sea.cells.map(cell => u32(cell)) }])
+  layout = Layout { ..sea.layout, periods }
+  packed_by_old_packer(layout, [Grid { layout, time, cells: sea.cells }])
 }
 
 // Each grid is its time, and the bearing, period in tenths and energy of each cell that has any.

@@ -3,7 +3,7 @@ import random
 import server/scenarios { CommandResult }
 import ../grid { Layout }
 import ../model { Survey, time_text }
-import ../samples { sealed }
+import ../samples { packed_exactly, sealed }
 import ./inputs { easterly, north_and_south, packed_cells }
 import ./running { plain_lines, repeat_at, run_swell, unreached }
 
@@ -93,18 +93,18 @@ test "the whole report is what a plain model works out" (seed: u64, is_summary: 
   var rng = random.new(seed)
   var survey = Survey.random(edit rng)
   command = "report sea beaches{if is_summary { " --summary" } else { "" }}"
-  var outcome = run_swell(command, survey.packed(), survey.beach_list())
+  var outcome = run_swell(command, packed_exactly(survey.layout, survey.grids), survey.beach_list())
 
   // Each beach that nothing reaches is refused in turn, until the list is good.
   while survey.mend_unreached() is some(name) {
     expect outcome == unreached(name)
-    outcome = run_swell(command, survey.packed(), survey.beach_list())
+    outcome = run_swell(command, packed_exactly(survey.layout, survey.grids), survey.beach_list())
   }
 
   // Then so is each time that two grids share.
   while survey.mend_repeated() is some(seconds) {
     expect outcome == repeat_at(time_text(seconds))
-    outcome = run_swell(command, survey.packed(), survey.beach_list())
+    outcome = run_swell(command, packed_exactly(survey.layout, survey.grids), survey.beach_list())
   }
 
   expect outcome.exit_code == 0 and outcome.stderr == ""

@@ -1,7 +1,7 @@
 // Beaches that no sector reaches, with or without a wrap.
 import server/scenarios { CommandResult }
 import ../grid { Layout }
-import ../legacy { Header, Legacy }
+import ../samples { packed_by_old_packer }
 import ./inputs { easterly, packed_cells }
 import ./running { run_swell, unreached }
 
@@ -17,8 +17,8 @@ test "the first beach that no sector reaches is named, and nothing is printed" w
 }
 
 test "the file's own sectors decide whether a beach is refused, even with no grids" with scenarios {
-  coarse = Legacy.pack(Header { sectors: 36, periods: [120] }, [])
-  fine = Legacy.pack(Header { sectors: 72, periods: [120] }, [])
+  coarse = packed_by_old_packer(Layout { sectors: 36, periods: [120] }, [])
+  fine = packed_by_old_packer(Layout { sectors: 72, periods: [120] }, [])
   expect run_swell("report sea beaches", coarse, "Keyhole: open 91-99") == unreached("Keyhole")
   expect run_swell("report sea beaches", fine, "Keyhole: open 91-99").exit_code == 0
 }
