@@ -2,7 +2,8 @@
 // each marked with its event's number, and searches the whole list for every answer.
 import random { Rng }
 import ./grid { Energy, Grid, Layout }
-import ./model { Place, direction_text, offshore, period_text, pick, time_text }
+import ./model { Place, direction_text, offshore, period_text, time_text }
+import ./seas { pick }
 import ./swells
 
 // The grids are in order of time.

@@ -3,6 +3,7 @@
 import random { Rng }
 import time
 import ./grid { Energy, Grid, Layout }
+import ./seas { pick }
 import ./swells { Owner }
 
 pub data Clause { kind: Text, from: Int, length: Int }
@@ -14,8 +15,6 @@ pub const offshore = Place {
   name: "Offshore",
   clauses: [Clause { kind: "open", from: 0, length: 359 }],
 }
-
-pub fn pick(edit rng: Rng, choices: [Int]) -> Int { choices[rng.below(choices.size)] }
 
 // Makes up some grids and beaches. Each row can be packed exactly.
 pub fn Survey.random(edit rng: Rng) -> Survey {

@@ -1,5 +1,5 @@
 import random
-import ./seas { drawn, patchy_sea, random_sea, sea_of }
+import ./seas { cell_after, drawn, patchy_sea, random_sea, sea_of, turned }
 
 // Letters the mounds in the order that they're met, with a dot for each empty cell.
 fn lettered(rows: [Str]) -> Text {
@@ -52,12 +52,12 @@ test "the shortest and longest periods don't touch" { expect lettered(["9", "0",
 test "turning the sea turns its mounds, ties and all" {
   var rng = random.new(1)
   for _ in 0..2_000 {
-    cells = List.filled_by(36, _ => Int(rng.below(5)))
+    sea = sea_of(12, List.filled_by(36, _ => Int(rng.below(5))))
     turn = 1 + rng.below(11)
-    moved = List.filled_by(36, cell => cell / 12 * 12 + (cell + turn) % 12)
-    peaks = peak_of_each_cell(sea_of(12, cells), 0)
-    turned_peaks = peak_of_each_cell(sea_of(12, moved.map(cell => cells[cell])), 0)
-    for cell, peak in turned_peaks { expect moved[peak] == peaks[moved[cell]] }
+    peaks = peak_of_each_cell(sea, 0)
+    for cell, peak in peak_of_each_cell(turned(sea, turn), 0) {
+      expect cell_after(sea.layout, peak, turn) == peaks[cell_after(sea.layout, cell, turn)]
+    }
   }
 }
 

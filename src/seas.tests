@@ -25,10 +25,25 @@ pub fn cell_at(layout: Layout, bearing: Int, tenths: u16) -> Size {
   row * layout.sectors + bearing * layout.sectors / 360
 }
 
+// Which cell is `turn` sectors clockwise of this one.
+pub fn cell_after(layout: Layout, cell: Int, turn: Int) -> Int {
+  cell / layout.sectors * layout.sectors + (cell + turn) % layout.sectors
+}
+
+// The same sea, with north moved `turn` sectors clockwise.
+pub fn turned(sea: Grid, turn: Int) -> Grid {
+  cells = List.filled_by(sea.cells.size, cell => sea.cells[cell_after(sea.layout, cell, turn)])
+  Grid { ..sea, cells }
+}
+
+pub fn pick(edit rng: Rng, choices: [Int]) -> Int {
+  rng.choice(choices) else panic("there's a choice")
+}
+
 // A sea of any shape, from faint and full of ties to as strong as the format allows.
 pub fn random_sea(edit rng: Rng) -> Grid {
-  sectors = rng.choice([1, 2, 3, 5, 8, 12, 24]) else panic("there's a choice")
-  strongest = rng.choice([4, 12, 300, max_energy]) else panic("there's a choice")
+  sectors = pick(edit rng, [1, 2, 3, 5, 8, 12, 24])
+  strongest = pick(edit rng, [4, 12, 300, max_energy])
   size = sectors * (1 + rng.below(5))
   sea_of(sectors, List.filled_by(size, _ => Int(rng.below(strongest + 1))))
 }
@@ -36,7 +51,7 @@ pub fn random_sea(edit rng: Rng) -> Grid {
 // A sea of separate patches that are full of ties. Some run all round the compass, and some look
 // the same from several directions.
 pub fn patchy_sea(edit rng: Rng) -> Grid {
-  (span, laps) = (1 + rng.below(6), rng.choice([1, 1, 2, 3, 6]) else panic("there's a choice"))
+  (span, laps) = (1 + rng.below(6), pick(edit rng, [1, 1, 2, 3, 6]))
   var cells = List<Int>()
   for _ in 0..1 + rng.below(6) {
     filled = rng.below(4)

@@ -2,7 +2,7 @@ import random
 import ./grid { max_energy }
 import ./packed { Reader }
 import ./samples { packed_by_old_packer }
-import ./seas { Low, drawn, patchy_sea, random_sea, sea_of }
+import ./seas { Low, drawn, patchy_sea, random_sea, sea_of, turned }
 
 fn tally_of(rows: [Str]) -> Tally {
   sea = drawn(rows)
@@ -124,14 +124,9 @@ test "wherever north is, a sea has the same swells and chop" (seed: u64) {
 }
 
 fn expect_same_when_turned(sea: Grid) {
-  width = sea.layout.sectors
   expected = divide(sea).tally(sea.cells)
-  for turn in 1..width {
-    cells = List.filled_by(
-      sea.cells.size,
-      cell => Int(sea.cells[cell / width * width + (cell + turn) % width]),
-    )
-    turned = sea_of(width, cells)
-    expect divide(turned).tally(turned.cells) == expected
+  for turn in 1..sea.layout.sectors {
+    moved = turned(sea, turn)
+    expect divide(moved).tally(moved.cells) == expected
   }
 }
