@@ -1,53 +1,25 @@
 // A slow, plain `events`, written from its rules in words. It keeps one list of all the swells,
 // each marked with its event's number, and searches the whole list for every answer.
-import random { Rng }
-import ./grid { Energy, Grid, Layout }
-import ./model { Place, direction_text, offshore, period_text, time_text }
-import ./seas { pick }
+import ./grid { Grid, Layout }
+import ./model { ListedBeach, direction_text, offshore, period_text, time_text }
 import ./swells
 
 // The grids are in order of time.
-pub data Season { layout: Layout, grids: List<Grid>, places: List<Place>, least: Int, gap: Int }
+pub data Season {
+  layout: Layout,
+  grids: List<Grid>,
+  beaches: List<ListedBeach>,
+  least: Int,
+  gap: Int,
+}
 
 // `energies` has the swell's energy at each place, with Offshore first.
 data Seen { event: Int, time: Int, row: Int, bearing: Int, energies: List<Int> }
 
-// Makes up sparse seas with many ties, whose times and peaks are often just at a rule's limit.
-pub fn Season.random(edit rng: Rng) -> Season {
-  periods: List<u16> = [60, 80, 90, 100, 101, 120, 150, 200]
-  layout = Layout {
-    sectors: pick(edit rng, [1, 2, 5, 8, 12, 24, 36]),
-    periods: periods[..pick(edit rng, [2, 6, 8, 8])],
-  }
-
-  gap = pick(edit rng, [1, 2, 6, 240])
-  var grids = List<Grid>(), now = pick(edit rng, [0, 1_800_000_000, 4_280_000_000])
-  for _ in 0..rng.below(14) {
-    var cells: List<Energy> = List.filled(layout.periods.size * layout.sectors, 0)
-    for _ in 0..rng.below(9) {
-      cells[rng.below(cells.size)] = pick(edit rng, [2, 50, 50, 100, 250])
-    }
-
-    grids.push(Grid { layout, time: u32(now), cells })
-    now += pick(edit rng, [1, 1800, 3600, 3600, gap * 3600 - 1, gap * 3600, gap * 3600 + 1])
-  }
-
-  places = model.random_places(edit rng).filter(place => place.is_reached(layout))
-  Season {
-    layout,
-    grids,
-    places: places + [Place { ..offshore, name: "Open" }],
-    least: pick(edit rng, [1, 1, 50, 51, 100, 250, 300]),
-    gap,
-  }
-}
-
-pub fn Season.beach_list(self) -> Text { model.listing(@places) }
-
 fn Season.followed(self) -> List<Seen> {
   var seen = List<Seen>()
   for sea in @grids {
-    energies = ([offshore] + @places).map(place => place.energies(sea))
+    energies = ([offshore] + @beaches).map(beach => beach.energies(sea))
     for number, peak in swells.divide(sea).peaks {
       swell = Seen {
         event: 0,
@@ -110,7 +82,7 @@ fn Season.row(self, own: [Seen], place: Int) -> Row? {
 // The lines that are printed, with no blank ones, no commas and one space between words.
 pub fn Season.events(self) -> List<Text> {
   seen = @followed()
-  names = ([offshore] + @places).map(place => place.name)
+  names = ([offshore] + @beaches).map(beach => beach.name)
   places = List.filled_by(names.size, place => place)
   var lines = List<Text>(), shown = List<Row>()
   for number in 1..=event_count(seen) {

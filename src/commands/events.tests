@@ -1,8 +1,9 @@
 // What `events` prints, and its options.
 import random
 import server/scenarios { CommandResult }
-import ../event_model { Season }
 import ../grid { Layout }
+import ../model { listing }
+import ../random_input { random_season }
 import ../samples { packed_exactly }
 import ./inputs { north_and_south, packed_cells, three_beaches }
 import ./running { plain_lines, run_swell }
@@ -248,9 +249,9 @@ test "events is what a plain model works out, in any order of grids, with report
   seed: u64,
 ) with scenarios {
   var rng = random.new(seed)
-  var season = Season.random(edit rng)
+  var season = random_season(edit rng)
   command = "events sea beaches --least {season.least} --gap {season.gap}"
-  (sea, beach_list) = (packed_exactly(season.layout, season.grids), season.beach_list())
+  (sea, beach_list) = (packed_exactly(season.layout, season.grids), listing(season.beaches))
   outcome = run_swell(command, sea, beach_list)
   expect outcome.exit_code == 0 and outcome.stderr == ""
   expect plain_lines(outcome.stdout) == season.events()

@@ -2,7 +2,9 @@
 import random
 import server/scenarios { CommandResult }
 import ../grid { Layout }
-import ../model { Survey, time_text }
+import ../model { listing, time_text }
+import ../random_input { random_survey }
+import ../report_model { Survey }
 import ../samples { packed_exactly, sealed }
 import ./inputs { easterly, north_and_south, packed_cells }
 import ./running { plain_lines, repeat_at, run_swell, unreached }
@@ -88,23 +90,27 @@ test "a blocked degree on a sector's edge shuts it, and empty sectors give 0" wi
   expect run_swell("report sea beaches", easterly(), beach_list) == CommandResult { stdout }
 }
 
+fn run_on(survey: Survey, command: Str) -> CommandResult {
+  run_swell(command, packed_exactly(survey.layout, survey.grids), listing(survey.beaches))
+}
+
 test "the whole report is what a plain model works out" (seed: u64, is_summary: Bool)
     with scenarios {
   var rng = random.new(seed)
-  var survey = Survey.random(edit rng)
+  var survey = random_survey(edit rng)
   command = "report sea beaches{if is_summary { " --summary" } else { "" }}"
-  var outcome = run_swell(command, packed_exactly(survey.layout, survey.grids), survey.beach_list())
+  var outcome = run_on(survey, command)
 
   // Each beach that nothing reaches is refused in turn, until the list is good.
   while survey.mend_unreached() is some(name) {
     expect outcome == unreached(name)
-    outcome = run_swell(command, packed_exactly(survey.layout, survey.grids), survey.beach_list())
+    outcome = run_on(survey, command)
   }
 
   // Then so is each time that two grids share.
   while survey.mend_repeated() is some(seconds) {
     expect outcome == repeat_at(time_text(seconds))
-    outcome = run_swell(command, packed_exactly(survey.layout, survey.grids), survey.beach_list())
+    outcome = run_on(survey, command)
   }
 
   expect outcome.exit_code == 0 and outcome.stderr == ""
