@@ -1,6 +1,6 @@
 // Treats a grid as a landscape that wraps around at north, and divides it into mounds of energy.
-// Cells are named by their index in the grid.
-part patches, ridges
+// Cells are named by their index in the grid. ties.stet says what happens when they're equal.
+part ridges, ties
 
 import graph { UnionFind }
 import ./grid { Energy, Grid, Layout, Sectors, max_energy }
@@ -266,40 +266,9 @@ fn Mounds.join_unless_valley(edit self, cell: Size, above: Size) {
   }
 }
 
-// The stronger of two peaks is the higher, or if they tie, the one with the longer period.
-fn Mounds.rank(self, peak: Size) -> (Energy, Int) { (@energies[peak], peak / @width) }
-
 // Two peaks are separate if the pass between them is under three quarters of the lower one.
 fn is_valley(pass: Energy, peak: Energy, other_peak: Energy) -> Bool {
   4 * pass < 3 * min(peak, other_peak)
-}
-
-// Directions wrap around. Periods don't, so the first and last rows stand in for those beyond them.
-fn neighbours(layout: Layout, cell: Size) -> [Size; 8] {
-  require cell < layout.periods.size * layout.sectors
-  claim every other in 0..layout.periods.size * layout.sectors {
-    if touches(layout, cell, other) { other == cell or result.has(other) }
-  }
-
-  claim every other in result { touches(layout, cell, other) }
-
-  width = layout.sectors
-  (row, sector) = (cell / width, cell % width)
-  left = if sector == 0 { width - 1 } else { sector - 1 }
-  right = if sector == width - 1 { 0 } else { sector + 1 }
-  same = row * width
-  shorter = max(row - 1, 0) * width
-  longer = min(row + 1, layout.periods.size - 1) * width
-  [
-    same + left,
-    same + right,
-    longer + sector,
-    shorter + sector,
-    longer + left,
-    longer + right,
-    shorter + left,
-    shorter + right,
-  ]
 }
 
 // Where each cell goes next on its way up. Tops and the background stay where they are.
@@ -323,23 +292,4 @@ fn step_uphill(sea: Grid, cell: Size) -> Size {
   around = neighbours(sea.layout, cell)
   strongest = around.max_by(other => sea.cells[other]) else panic("there are eight")
   if sea.cells[strongest] > sea.cells[cell] { strongest } else { cell }
-}
-
-// Scaled rows have many equal cells. Taking those clockwise from north would let north decide how
-// the sea is divided, so they're taken from a sector that their own patch picks.
-fn strongest_first(sea: Grid, background: Energy) -> List<Size> {
-  claim every cell in result { cell < sea.cells.size and sea.cells[cell] > background }
-  claim every cell, energy in sea.cells {
-    if energy > background { result.has(cell) }
-  }
-
-  width = sea.layout.sectors
-  starts = starting_sectors(sea, background)
-  var order = List<Size>()
-  for cell, energy in sea.cells {
-    if energy > background { order.push(cell) }
-  }
-
-  order.sort_by(cell => (-sea.cells[cell], cell / width, (cell - starts[cell]).floor_mod(width)))
-  order
 }

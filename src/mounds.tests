@@ -49,6 +49,15 @@ test "a slope across north goes to its own peak, however many sectors there are"
 test "a real valley at north still divides" { expect lettered(["5 90 0 0 0 80"]) == "aa...b" }
 test "the shortest and longest periods don't touch" { expect lettered(["9", "0", "9"]) == "a/./b" }
 
+test "of equal neighbours, a cell goes up to the first in a fixed order" {
+  // The cell is the middle one of nine, and each neighbour is taken away once it has been chosen.
+  var cells: List<Int> = [9, 9, 9, 9, 1, 9, 9, 9, 9]
+  for expected in [3, 5, 7, 1, 6, 8, 0, 2] {
+    expect step_uphill(sea_of(3, cells), 4) == expected
+    cells[expected] = 0
+  }
+}
+
 test "turning the sea turns its mounds, ties and all" {
   var rng = random.new(1)
   for _ in 0..2_000 {
