@@ -3,7 +3,7 @@ import ./beaches { Beach }
 import ./events { Event }
 import ./grid { Layout, timestamp_of }
 import ./passages { Account, Least, Passage }
-import ./report { aligned, direction_of, row }
+import ./tables { aligned, beach_label, direction_of, indented, row }
 
 spec fn shows_passage(shown: [Text], label: [u8], passage: Passage) -> Bool {
   shown.size == 6
@@ -46,11 +46,7 @@ fn event_rows(
       and passages.passage(event, :offshore, least) is some(offshore)
       and shows_passage(shown[1], "Offshore", offshore)
       and every rank, reached in beaches {
-        shows_passage(
-          shown[2 + rank],
-          "  ".bytes + listed[reached.beach].name.bytes,
-          reached.passage,
-        )
+        shows_passage(shown[2 + rank], indented(listed[reached.beach].name), reached.passage)
       }
   }
 
@@ -63,7 +59,7 @@ fn event_rows(
   ]
 
   for reached in passages.beaches_reached(event, listed.size, least) {
-    rows.push(passage_row("  {listed[reached.beach].name}", reached.passage))
+    rows.push(passage_row(beach_label(listed[reached.beach].name), reached.passage))
   }
 
   rows
@@ -87,7 +83,7 @@ fn closing_rows(all_events: [Event], listed: [Beach], least: Least) -> List<List
   claim result.size == 2 + listed.size
   claim shows_account(result[1], "Offshore", passages.account(all_events, :offshore, least))
   claim every rank, ranked in passages.ranked_accounts(all_events, listed.size, least) {
-    shows_account(result[2 + rank], "  ".bytes + listed[ranked.beach].name.bytes, ranked.account)
+    shows_account(result[2 + rank], indented(listed[ranked.beach].name), ranked.account)
   }
 
   var rows: List<List<Text>> = [
@@ -96,7 +92,7 @@ fn closing_rows(all_events: [Event], listed: [Beach], least: Least) -> List<List
   ]
 
   for ranked in passages.ranked_accounts(all_events, listed.size, least) {
-    rows.push(account_row("  {listed[ranked.beach].name}", ranked.account))
+    rows.push(account_row(beach_label(listed[ranked.beach].name), ranked.account))
   }
 
   rows

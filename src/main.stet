@@ -15,6 +15,7 @@ import ./packed { Damage }
 import ./passages { Least }
 import ./repeats { has_no_repeats }
 import ./report
+import ./tables
 import ./timeline { Place, Sighting, energy_in, swell_in }
 
 // Reads a surf club's packed wave records.
@@ -168,7 +169,7 @@ fn print_report(
   }
 
   // The last line counts just what was compared.
-  claim before report.check_line(grid_count, cell_count) {
+  claim before tables.check_line(grid_count, cell_count) {
     grid_count == grids.grid_count
       and cell_count == grid_count * grids.layout.periods.size * grids.layout.sectors
   }
@@ -190,7 +191,7 @@ fn print_report(
   }
 
   print(report.standings_table(standings))
-  print(report.check_line(grids.grid_count, grids.cell_count()))
+  print(tables.check_line(grids.grid_count, grids.cell_count()))
 }
 
 // The swell energy at this place in all the grids that have been divided. It's what `report` adds
@@ -277,7 +278,7 @@ fn print_events(
   }
 
   print(event_tables.closing_table(all_events, listed, least))
-  print(report.check_line(grids.grid_count, grids.cell_count()))
+  print(tables.check_line(grids.grid_count, grids.cell_count()))
 }
 
 fn unpack(file: cli.File) {

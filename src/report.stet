@@ -1,13 +1,8 @@
 // The tables that `report` prints.
-import unicode { Align }
 import ./comparison { Conditions, Standings, Total }
-import ./grid { Grid, Layout }
+import ./grid { Grid }
 import ./swells { Tally }
-
-const compass_points: List<Text> = [
-  "N", "NNE", "NE", "ENE", "E", "ESE", "SE", "SSE", "S", "SSW", "SW", "WSW", "W", "WNW", "NW",
-  "NNW",
-]
+import ./tables { aligned, beach_label, direction_of, indented, row }
 
 // Each swell's energy is in its own column, and then come the chop and their total.
 spec fn shows_tally(shown: [Text], label: [u8], tally: Tally) -> Bool {
@@ -35,7 +30,7 @@ fn grid_rows(sea: Grid, found: Conditions) -> List<List<Text>> {
   claim result.size == offshore_row + 1 + found.beaches.size
   claim shows_tally(result[offshore_row], "Offshore", found.offshore)
   claim every at, arrival in found.beaches {
-    shows_tally(result[offshore_row + 1 + at], "  ".bytes + arrival.name.bytes, arrival.energy)
+    shows_tally(result[offshore_row + 1 + at], indented(arrival.name), arrival.energy)
   }
 
   // A swell's number, direction and period stand over its own energy.
@@ -59,7 +54,10 @@ fn grid_rows(sea: Grid, found: Conditions) -> List<List<Text>> {
   }
 
   rows.push(tally_row("Offshore", found.offshore))
-  for arrival in found.beaches { rows.push(tally_row("  {arrival.name}", arrival.energy)) }
+  for arrival in found.beaches {
+    rows.push(tally_row(beach_label(arrival.name), arrival.energy))
+  }
+
   rows
 }
 
@@ -69,7 +67,7 @@ fn standings_rows(standings: Standings) -> List<List<Text>> {
   claim result.size == 2 + standings.ranked().size
   claim shows_total(result[1], standings.offshore.name, standings.offshore)
   claim every rank, total in standings.ranked() {
-    shows_total(result[2 + rank], "  ".bytes + total.name.bytes, total)
+    shows_total(result[2 + rank], indented(total.name), total)
   }
 
   offshore = standings.offshore
@@ -78,27 +76,12 @@ fn standings_rows(standings: Standings) -> List<List<Text>> {
     total_row(offshore.name, offshore, offshore),
   ]
 
-  for total in standings.ranked() { rows.push(total_row("  {total.name}", total, offshore)) }
+  for total in standings.ranked() {
+    rows.push(total_row(beach_label(total.name), total, offshore))
+  }
+
   rows
 }
-
-pub fn check_line(grid_count: Int, cell_count: Int) -> Text {
-  grids = grid_count.with_noun("grid", "grids")
-  "The old unpacker agrees on every cell: {cell_count.with_commas()} in {grids}.\n"
-}
-
-pub fn direction_of(layout: Layout, cell: Size) -> Text {
-  claim result.bytes.starts_with(
-    signed_decimal(cell % layout.sectors * 360 / layout.sectors) + "° ".bytes
-  )
-
-  bearing = layout.bearing(cell % layout.sectors)
-  "{bearing}° {compass_point(bearing)}"
-}
-
-fn compass_point(bearing: Int) -> Str { compass_points[(bearing * 16 + 180) / 360 % 16] }
-
-expect [0, 11, 12, 180, 348, 349].map(compass_point) == ["N", "N", "NNE", "S", "NNW", "N"]
 
 fn tally_row(label: Str, tally: Tally) -> List<Text> {
   energies = tally.swells + [tally.chop, tally.swells.sum() + tally.chop]
@@ -122,10 +105,3 @@ fn share(part: Int, whole: Int) -> Text {
 }
 
 expect [0, 1, 500, 999, 1000].map(part => share(part, 1000)) == ["0%", "<1%", "50%", "99%", "100%"]
-
-pub fn row(take label: Text, cells: [Text]) -> List<Text> { [label] + cells }
-
-pub fn aligned(rows: [List<Text>]) -> Text {
-  alignments = List.filled_by(rows[0].size, column => if column == 0 { Align.left } else { :right })
-  unicode.format_table(rows, alignments) + "\n"
-}
