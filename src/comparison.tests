@@ -2,11 +2,11 @@ import ./beach_text
 import ./seas { drawn }
 
 // Chop from the east, a swell across north, and a smaller one from the south.
-fn mixed_sea() -> Grid {
+pub fn mixed_sea() -> Grid {
   drawn(["0 0 9 0 0 0 0 0", "0 0 0 0 0 0 0 0", "90 30 0 0 50 10 0 20"])
 }
 
-fn coast() -> List<Exposure> {
+pub fn coast() -> List<Exposure> {
   text = "South: open 90-180\nNorth: open 300-60, blocked 40\nWest: open 270\nHarbour: open 135"
   beach_text.parse(text).map(beach => Exposure.new(beach, mixed_sea().layout))
 }
@@ -19,24 +19,4 @@ test "each beach gets its own part of each swell" {
     Arrival { name: "North", energy: Tally { swells: [110, 0], chop: 0 } },
     Arrival { name: "West", energy: Tally { swells: [0, 0], chop: 0 } },
   ]
-}
-
-test "beaches are ranked by their swell over all the grids" {
-  var standings = Standings.new(coast())
-  for _ in 0..2 { standings.add(conditions(mixed_sea(), coast())) }
-  expect standings.offshore == Total { name: "Offshore", swell: 400, chop: 18, swell_count: 4 }
-  expect standings.ranked() == [
-    Total { name: "North", swell: 220, swell_count: 2 },
-    Total { name: "South", swell: 100, chop: 18, swell_count: 2 },
-    Total { name: "West" },
-    Total { name: "Harbour" },
-  ]
-}
-
-test "a swell counts as arriving if even one unit of it does" {
-  energy = each(0, 1, 2)
-  sea = drawn(["0 0 0 0 0 0 0 0", "0 0 0 0 0 50 {energy} 0"])
-  var standings = Standings.new(coast())
-  standings.add(conditions(sea, coast()))
-  expect standings.ranked().has(Total { name: "West", swell: energy, swell_count: min(energy, 1) })
 }

@@ -3,7 +3,7 @@ import cli
 import io
 import ./beach_text
 import ./beaches { Beach, Exposure, is_reachable }
-import ./comparison { Standings }
+import ./comparison
 import ./crosscheck { CheckedFile, Disagreement }
 import ./event_tables
 import ./events { Event, GapHours, energy_of_all }
@@ -15,6 +15,7 @@ import ./packed { Damage }
 import ./passages { Least }
 import ./repeats { has_no_repeats }
 import ./report
+import ./standings { Standings }
 import ./tables
 import ./timeline { Place, Sighting, energy_in, swell_in }
 

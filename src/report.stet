@@ -1,6 +1,7 @@
 // The tables that `report` prints.
-import ./comparison { Conditions, Standings, Total }
+import ./comparison { Conditions }
 import ./grid { Grid }
+import ./standings { Standings, Total }
 import ./swells { Tally }
 import ./tables { aligned, beach_label, direction_of, indented, row }
 
