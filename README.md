@@ -1,47 +1,96 @@
 # swell
-Reads a surf club's packed wave records, separates overlapping swells, follows each until it fades,
-and compares the beaches that they reach. It replaces the club's C reader, and checks every cell
-against that reader before it prints anything.
+This command tells a surf club which of its beaches get the swell. It reads the club's packed wave
+records, separates the swells that overlap in them, and works out how much of each one reaches each
+beach. It can also follow each swell from its arrival until it fades.
 
-## Running it
-Building needs a C compiler. The program is tmp/main, and needs tmp/main.foreign beside it.
+It replaces the club's old reader, which is written in C. It still runs that reader too, and prints
+no results unless the two agree on every figure in the file.
+
+## The words that it uses
+- A **grid** is a record of the sea at one time. It has a column for each sector and a row for each
+  period, and each of its **cells** holds the energy of those waves as a whole number.
+- A **sector** is one of the equal parts that the compass is cut into. The first is centred on north,
+  and the rest follow clockwise. A direction is always the one that the waves come from.
+- A **period** is the number of seconds between one crest and the next.
+- A **swell** is a group of neighbouring cells around a peak of energy, with a long enough period.
+- **Chop** is all the other energy, such as short waves and the faint background.
+- **Offshore** is the whole grid, before any beach's shelter is counted.
+
+## Comparing the beaches
+The program needs a packed file of grids, and a list of beaches. If you have no packed file, `pack`
+makes one from text like examples/morning.txt:
+
+    # The columns are N, NE, E, SE, S, SW, W and NW.
+    sectors 8
+    periods 5 10 14
+
+    grid 2027-01-05T06:00:00Z
+      0   0   0  20   0   0   0   0
+     90  40   0   0   0   0   0  30
+      0   0  60 200  50   0   0   0
+
+The number of sectors has to divide 360, and the periods have to rise. Any number of grids may follow,
+each with its time and then a line for each period. In this one, the 200 is the energy of waves from
+the south-east that are 14 seconds apart.
+
+The list in examples/beaches.txt says which directions each beach is open to:
+
+    # Made-up beaches. Arcs run clockwise, in degrees that the waves come from.
+    Main Beach: open 40-160, blocked 85-95
+    Lighthouse Point: open 320-80
+    Back Beach: open 110-220, blocked 190-200
+    Kiddies Corner: open 300-20, blocked 340-10
+
+Run these commands from the project's top folder. Building needs Stet and a C compiler. It writes the
+program to tmp/main, which needs tmp/main.foreign beside it.
 
     stet build
-    tmp/main pack examples/buoy.txt > tmp/buoy.swg
-    tmp/main unpack tmp/buoy.swg
-    tmp/main report tmp/buoy.swg examples/beaches.txt
+    tmp/main pack examples/morning.txt > tmp/morning.swg
+    tmp/main report tmp/morning.swg examples/beaches.txt
 
-`pack` passes grids that are written as text to the old C packer, and `unpack` prints them as text
-again. `report` prints a table for each grid, unless you add `--summary`, and then ranks the beaches
-by their swell energy. The example ends like this:
+The last command prints this:
 
-    2027-01-06T06:00:00Z  Swell 1   Swell 2  Chop  Total
-    Peak direction           0° N  165° SSE
-    Peak period            12.0 s    12.0 s
-    Offshore                4,298     1,029   324  5,651
-      Main Beach                9       131    21    161
-      Lighthouse Point      4,206         0    24  4,230
-      Back Beach                0       972    62  1,034
-      Kiddies Corner          608         0    16    624
+    2027-01-05T06:00:00Z  Swell 1  Swell 2  Chop  Total
+    Peak direction        135° SE     0° N
+    Peak period            14.0 s   10.0 s
+    Offshore                  310      160    20    490
+      Main Beach              200       40    20    260
+      Lighthouse Point          0      130     0    130
+      Back Beach              200        0    20    220
+      Kiddies Corner            0       30     0     30
 
-    All grids            Swell  Share  Swells arriving  Chop
-    Offshore            11,876   100%                4   753
-      Back Beach         5,777    48%                3    99
-      Lighthouse Point   4,428    37%                2   382
-      Main Beach         3,135    26%                4   273
-      Kiddies Corner       608     5%                1    17
+    All grids           Swell  Share  Swells arriving  Chop
+    Offshore              470   100%                2    20
+      Main Beach          240    51%                2    20
+      Back Beach          200    42%                1    20
+      Lighthouse Point    130    27%                1     0
+      Kiddies Corner       30     6%                1     0
 
-    The old unpacker agrees on every cell: 384 in 2 grids.
+    The old unpacker agrees on every cell: 24 in 1 grid.
 
-Times may go back, but `report` refuses a file in which two grids have the same time, even with
-`--summary`. If nothing else is wrong, it names the earliest such time, prints no results and exits
-with 1. `pack` and `unpack` accept repeats, so that you can take one out.
+There's a table for each grid, in the file's order, unless you add `--summary`. Its time is in UTC, and
+its swells are numbered by their energy, with the largest first.
+
+The last table ranks the beaches by their swell energy over all the grids. Share is a beach's part of
+the offshore swell energy. Beaches don't compete for energy, so their shares can add up to more than
+100%. `report` doesn't follow a swell from one grid to the next, so Swells arriving counts it once for
+each grid in which any of it arrives.
+
+## The commands
+| Command | What it does |
+|-|-|
+| `report GRIDS BEACHES` | It compares the beaches, as above. |
+| `events GRIDS BEACHES` | It follows each swell until it fades (see [Events](#events)). |
+| `pack TEXT` | It packs grids that are written as text, by calling the old C packer. |
+| `unpack GRIDS` | It prints a packed file's grids as text again. |
+
+A file's times may go back, but `report` and `events` refuse one in which two grids have the same
+time, even with `--summary`. If nothing else is wrong, they name the earliest such time, print no
+results and exit with 1. `pack` and `unpack` accept repeats, so that you can take one out.
 
 Each command exits with 1 for damaged or mistaken input, 2 for a wrong argument or a file that can't
 be read, 3 if output was lost, 4 if the two unpackers disagree, and 101 if the old C's process dies or
 the program meets a bug of its own. A closed pipe, as with `| head`, ends it quietly with 141.
-
-[FORMAT.md](FORMAT.md) describes the packed files. The old C is in legacy/, and runs in a sandbox.
 
 ## Beaches
 The list of beaches has a line for each, with one or more open or blocked arcs:
@@ -49,7 +98,8 @@ The list of beaches has a line for each, with one or more open or blocked arcs:
     Main Beach: open 40-160, blocked 85-95
 
 Directions are whole degrees that the waves come from. An arc runs clockwise, includes both ends and
-may cross north, as `320-80` does. A beach gets all of a sector's energy if the sector's middle is
+may cross north, as `320-80` does. North is both 0 and 360, so `0-360` is the whole compass, and one
+number is an arc of just that degree. A beach gets all of a sector's energy if the sector's middle is
 open and no part of it is blocked. Otherwise it gets none, apart from long waves that wrap in.
 
 `report` refuses a list with a beach that none of the file's sectors can reach, even with `--summary`
@@ -64,8 +114,8 @@ anywhere among its arcs, with a whole number of degrees from 1 to 90:
 
 In rows of 12.0 s or longer, the beach then also gets each sector whose middle is at most that far
 beyond either end of an open arc, across north too. What's blocked stays blocked. So apart from its
-blocked arc, this beach gets long waves from 20° to 180°, and shorter ones from 40° to 160°. In the
-example above, that raises its Swell from 3,135 to 6,692.
+blocked arc, this beach gets long waves from 20° to 180°, and shorter ones from 40° to 160°. With the
+grids in examples/buoy.txt, that raises its Swell from 3,135 to 6,692.
 - An end gives no wrap if its own degree is in one of the beach's blocked arcs, where north is both 0
   and 360. So `open 0-180, blocked 130-180, wrap 20` gets nothing from 190° or 200°. Every other end
   wraps outwards, even past a block.
@@ -78,6 +128,8 @@ example above, that raises its Swell from 3,135 to 6,692.
   results are printed, and the exit code is 1.
 
 ## Swells and chop
+Think of a grid as a landscape in which energy is height. Cells are neighbours if they touch at a side
+or a corner, across north too. The program divides that landscape into hills, which it calls *mounds*.
 - Background cells are chop. A cell is background when its energy, less that of the grid's weakest
   cell, is at most 1% of the strongest cell's, with nothing rounded. With a weakest of 20 and a
   strongest of 1,000, a cell of 30 is background and one of 31 isn't.
@@ -90,9 +142,11 @@ example above, that raises its Swell from 3,135 to 6,692.
   the background's level, the 2% limit and the swells' numbers.
 
 ## Events
-`events` follows each swell from its arrival until it fades. The example's two grids are a day apart,
-so it needs a longer gap than the usual 6 hours:
+`events` follows each swell from its arrival until it fades. That whole run is an *event*, and the
+*gap* is how long the swell can go unseen. The two grids in examples/buoy.txt are a day apart, so they
+need a longer gap than the usual 6 hours:
 
+    tmp/main pack examples/buoy.txt > tmp/buoy.swg
     tmp/main events --gap 24 --least 1000 tmp/buoy.swg examples/beaches.txt
 
 It prints a table for each event, and then their totals. These are its first table and its last:
@@ -111,8 +165,9 @@ It prints a table for each event, and then their totals. These are its first tab
 
     The old unpacker agrees on every cell: 384 in 2 grids.
 
-`--least ENERGY` is 1 unless given, and `--gap HOURS` is 6. Each takes a whole number from 1, and
-`--gap` at most 240. `events` refuses the same files and lists as `report`.
+`--least ENERGY` is the least energy that counts as arriving, and is 1 unless given. `--gap HOURS` is
+6 unless given. Each takes a whole number from 1, and `--gap` at most 240. `events` refuses the same
+files and lists as `report`.
 
 **Following.** The grids are taken in order of time, and each grid's swells in the order of their
 numbers. Each swell joins one event or begins one, and chop is in none. Events are numbered as they
@@ -163,9 +218,9 @@ Left out is the rest of its swell energy, and Swell is the two together, the sam
 - A beach's name can't begin with `#`, since its line is then a comment.
 
 ## What's proved
-These hold for every file and every beach. They don't promise that a command finishes. For the tables
-of `report` and `events`, they stop at the text of each entry: lining the entries up and printing
-them are only tested. So are all messages and exit codes.
+The compiler proves these for every file and every beach. They don't promise that a command finishes.
+For the tables of `report` and `events`, they stop at the text of each entry. The parts that they
+leave out are listed under [What's only tested](#whats-only-tested).
 
 **Unpacking.** src/format.stet restates FORMAT.md for these proofs.
 - The new unpacker reads exactly the times and cells that the format gives, and accepts a file just
@@ -194,22 +249,25 @@ them are only tested. So are all messages and exit codes.
 - The limits of 1%, 7 seconds and 2% are the ones above. Each mound that meets them is one whole
   swell, the rest is chop, and swells are numbered by their energy.
 - A floor that was flat before packing, with nothing under it, is all chop afterwards, so long as
-  packing moves no cell by more than half its row's scale. That the C packer keeps to that is only
-  tested.
+  packing moves no cell by more than half its row's scale.
 
 **Beaches.**
-- If a list is accepted, each beach has just the arcs and the wrap that are written on its line. A
-  line with two wraps is refused. Telling the beaches' lines from comments and from each other is only
-  tested, as are a wrap's limits of 1 and 90, and that a good list is accepted.
+- If a list is accepted, each line that's read as a beach gives it just the arcs and the wrap that are
+  written there. A line with two wraps is refused.
 - A beach gets nothing from a sector that has a blocked degree in it, even with a wrap. Otherwise it
   gets all the energy of its open sectors, the waves of 12.0 s or longer within its wrap beyond each
   end that isn't blocked, and no more. That holds in each grid and over the whole file.
 - In any grid, adding a wrap never lowers a beach's part of a swell or of the chop, and never takes it
-  above Offshore's. The swells, Offshore's figures and the other beaches' stay as they were. That the
-  swells go to the same events is only tested.
+  above Offshore's. The swells, Offshore's figures and the other beaches' stay as they were.
 - A beach is found unreachable just when none of the file's sectors can reach it, at any of the file's
-  periods. So adding a wrap never makes a beach unreachable. `report` never shows such a beach. That
-  `events` refuses the same beaches is only tested.
+  periods. So adding a wrap never makes a beach unreachable. Neither `report` nor `events` shows such
+  a beach.
+
+**Repeated times.**
+- No ranking counts a time twice: if two grids have the same time, `report` and `events` print no
+  results.
+- The search for a repeat finds the earliest, whatever the file's order, and never finds one where
+  there's none.
 
 **The report.**
 - Each grid's table is made from that grid's own figures. Each energy is in its own row and column,
@@ -217,36 +275,50 @@ them are only tested. So are all messages and exit codes.
 - Each grid adds its swell energy, its chop and its count of arriving swells to the summary, whose
   offshore swell and chop add up to all the file's cells. Beaches are ranked by swell, and those that
   tie stay in order.
-- No ranking counts a time twice: if two grids have the same time, `report` prints no results. The
-  search for a repeat finds the earliest, and never finds one where there's none.
 
 **Events.**
 - Every swell is in exactly one event, with the peak and the energies that `report` gives it. So a
   beach gets nothing from a blocked direction here either. Whatever the options, the events add up to
   the same swell energy as `report`'s summary, offshore and at each beach.
-- The grids are put in the same order of time, whatever their order in the file. That the printed
-  text is then the same is only tested.
-- If two grids have the same time, `events` finds the earliest such time and prints no results. It
-  never finds a repeat where there's none.
+- The grids are put in the same order of time, whatever their order in the file.
 - Each swell goes to the event that the four rules give, or begins the next if they give none. That's
-  proved for one swell at a time. It's only tested that the rules are given your `--gap`, the file's
-  sectors and periods, and each grid's swells in the order of their numbers.
-- An event has a row just where it reaches `--least`. Each row's First, Peak, Last, At peak and Total
-  are as above, and so are the closing table's figures, and the order of the beaches in both.
-  That the tables are given your `--least` is only tested.
-- Each energy and count is in its own row and column. The times' text and columns, the headings and
-  the order of the tables are only tested.
+  proved for one swell at a time, with the gap, sectors and periods that the rules are given.
+- An event has a row just where it reaches the least energy that its table is given. Each row's First,
+  Peak, Last, At peak and Total are as above, and so are the closing table's figures, and the order of
+  the beaches in both.
+- Each energy and count is in its own row and column.
 
 ## What's checked on every run
-That the old unpacker reads the same cells as the new one. Nothing is proved about the C.
+The program checks that the old unpacker reads the same cells as the new one. Nothing is proved about
+the C.
 
 ## What's only tested
-Besides the parts named above: the C packer and unpacker, and the code that calls them; reading the
-files and the options; that the check passes when the unpackers agree; reading and writing grids as
-text; beaches' names, and refusing one that's listed twice; that cells outside a patch never change
-its mounds or their peaks; that turning a sea leaves the energies of its swells and chop the same; and
-the times, compass points, shares and headings in the report.
+- **The C.** The old packer and unpacker are only tested, as is the code that calls them. So it's only
+  tested that packing moves no cell by more than half its row's scale, and that the check passes when
+  the two unpackers agree.
+- **Files and options.** Reading the files and the options is only tested, and so is reading and
+  writing grids as text.
+- **The list of beaches.** Tests cover telling the beaches' lines from comments and from each other,
+  their names, refusing one that's listed twice, a wrap's limits of 1 and 90, and that a good list is
+  accepted.
+- **Ties.** It's only tested that cells outside a patch never change its mounds or their peaks, and
+  that turning a sea leaves the energies of its swells and chop the same.
+- **Events.** It's only tested that the four rules are given your `--gap`, the file's sectors and
+  periods, and each grid's swells in the order of their numbers, and that the tables are given your
+  `--least`. It's also only tested that a wrap leaves each swell in the same event, and that the
+  printed text is the same in any order of grids.
+- **The tables.** Tests cover lining the entries up and printing them, the times' text and columns,
+  the compass points, shares and headings, and the order of the tables of `events`.
+- **Refusals.** All messages and exit codes are only tested, as is which refusal comes first.
 
-The mounds are compared with a plain search by flooding and climbing, and all that `report` and
-`events` print with plain models (src/model.tests and src/event_model.tests), on made-up seas.
-test/large.sh runs a year of hourly grids, and the largest grids that the format holds.
+On made-up seas, the mounds are compared with a plain search by flooding and climbing, and all that
+`report` and `events` print is compared with slow, plain models. test/large.sh runs a year of hourly
+grids, and the largest grids that the format holds.
+
+## Working on it
+src/main.stet has the commands, and each other module in src/ begins by saying what it's for. A
+module's tests are beside it, and the tests of whole commands are in src/commands/, with a file for
+each subject. The old C is in legacy/, and runs in a sandbox. [FORMAT.md](FORMAT.md) describes the
+packed files, and [NOTES.md](NOTES.md) has the rules that a change has to keep.
+
+A change has to pass `stet prove --thorough`, and then `stet test --thorough --scripts`.

@@ -46,6 +46,28 @@ expect_text out usage
 
 # The examples in README.md.
 project=$(dirname "$0")/..
+"$PROGRAM" pack "$project/examples/morning.txt" > morning.swg
+expect_exit 0 "$PROGRAM" report morning.swg "$project/examples/beaches.txt"
+cat > expected <<'END'
+2027-01-05T06:00:00Z  Swell 1  Swell 2  Chop  Total
+Peak direction        135° SE     0° N
+Peak period            14.0 s   10.0 s
+Offshore                  310      160    20    490
+  Main Beach              200       40    20    260
+  Lighthouse Point          0      130     0    130
+  Back Beach              200        0    20    220
+  Kiddies Corner            0       30     0     30
+
+All grids           Swell  Share  Swells arriving  Chop
+Offshore              470   100%                2    20
+  Main Beach          240    51%                2    20
+  Back Beach          200    42%                1    20
+  Lighthouse Point    130    27%                1     0
+  Kiddies Corner       30     6%                1     0
+
+The old unpacker agrees on every cell: 24 in 1 grid.
+END
+diff expected out
 "$PROGRAM" pack "$project/examples/buoy.txt" > buoy.swg
 expect_exit 0 "$PROGRAM" report buoy.swg "$project/examples/beaches.txt"
 expect_text out '  Back Beach         5,777    48%                3    99'
