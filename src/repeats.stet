@@ -31,12 +31,4 @@ pub proof fn refusal_ignores_order(a: List<u32>, b: List<u32>) {
   claim if check_no_repeats(a) fails RepeatedTime(x) {
     check_no_repeats(b) fails RepeatedTime(y) and x == y
   }
-
-  if check_no_repeats(a) fails RepeatedTime(x) { repeats_stay(a, b, x.time) }
-  if check_no_repeats(b) fails RepeatedTime(y) { repeats_stay(a, b, y.time) }
-}
-
-proof fn repeats_stay(a: [u32], b: [u32], time: u32) {
-  require is_permutation(a, b)
-  claim has_twice(a, time) == has_twice(b, time)
 }
